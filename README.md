@@ -1,0 +1,3 @@
+# label-pacer
+
+Makes unrelated print commands share one speed limit. SPEC.md describes it.
