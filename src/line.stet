@@ -1,0 +1,79 @@
+// The waiting line, and the decision to let a job go. It's told the time and who is still alive,
+// and reaches nothing itself.
+import json { Json }
+import ./bucket { Bucket, Labels, Limit, Uptime }
+
+pub type Pid = Int where it > 0
+
+// Process numbers are reused, but not with the same start time, until the machine restarts.
+pub data ProcessId { pid: Pid, started: Int }
+
+// A reading of the clock. Uptimes can only be compared within one boot.
+pub data Now { boot: Text, uptime: Uptime }
+
+pub data Job { process: ProcessId, labels: Labels, program: Text, joined: Uptime }
+
+// What has become of the line's processes. Any that isn't listed counts as alive.
+pub data Census { gone: List<ProcessId> = [] }
+
+pub type Answer =
+  | go                                  // The labels are paid for, and the job is the running one.
+  | behind(next: Job, jobs_ahead: Int)  // `next` is the nearest job that has to end first.
+  | short_of_labels(micros: Int)        // It's this job's turn once the bucket has refilled.
+  | too_large(burst: Labels)            // The bucket can never hold this batch.
+
+// All that the wrappers share. Its times and processes belong to `boot`.
+pub type Line {
+  pub readonly boot: Text,
+  pub readonly bucket: Bucket,
+  pub readonly running: Job?,
+  pub readonly waiting: List<Job>,
+}
+
+pub Line is Json
+pub Line is Equal
+
+// The bucket starts empty, because nothing says what was printed a moment ago.
+pub fn Line.new(limit: Limit, now: Now) -> Line {
+  Line { boot: now.boot, bucket: Bucket.empty(limit, now.uptime), running: none, waiting: [] }
+}
+
+// Returns the running job, and then the waiting ones in order.
+pub fn Line.jobs(self) -> List<Job> {
+  if @running is some(job) { [job] + @waiting } else { @waiting }
+}
+
+// Forgets the jobs that have ended. After a restart that's all of them, and since nobody knows how
+// long the machine was down, the bucket counts as having been empty when it came up.
+pub fn Line.catch_up(edit self, now: Now, census: Census) {
+  if @boot != now.boot {
+    self = Line.new(@bucket.limit, Now { boot: now.boot, uptime: 0 })
+  }
+
+  if @running is some(job) and census.gone.has(job.process) { @running = none }
+  @waiting.retain(job => not census.gone.has(job.process))
+}
+
+// A different limit empties the bucket, so that switching between two can't make labels.
+pub fn Line.set_limit(edit self, limit: Limit, now: Now) {
+  @catch_up(now, Census {})
+  if limit != @bucket.limit { @bucket = Bucket.empty(limit, now.uptime) }
+}
+
+// Puts the job at the back of the line unless it's in it, and decides whether it may go.
+pub fn Line.ask(edit self, job: Job, now: Now, census: Census) -> Answer {
+  @catch_up(now, census)
+  if job.labels > @bucket.limit.burst { return :too_large(@bucket.limit.burst) }
+
+  place = @waiting.find_where(other => other.process == job.process) else @waiting.size
+  if place == @waiting.size { @waiting.push(job) }
+
+  jobs_ahead = place + if @running is none { 0 } else { 1 }
+  if @waiting[..place].last() is some(next) { return :behind(next, jobs_ahead) }
+  if @running is some(next) { return :behind(next, jobs_ahead) }
+  if @bucket.spend(job.labels, now.uptime) is some(micros) { return :short_of_labels(micros) }
+
+  _ = @waiting.remove(place)
+  @running = job
+  :go
+}

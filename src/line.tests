@@ -1,0 +1,65 @@
+const limit = Limit { interval: 10, burst: 5 }
+
+fn at(uptime: Uptime, boot: Str = "first") -> Now { Now { boot, uptime } }
+
+fn job(pid: Pid, labels: Labels, started: Int = 0) -> Job {
+  Job { process: ProcessId { pid, started }, labels, program: "lp", joined: 0 }
+}
+
+fn without(jobs: [Job]) -> Census { Census { gone: jobs.map(job => job.process) } }
+
+test "a new line has no labels to give" {
+  var line = Line.new(limit, at(100))
+  expect line.ask(job(1, 2), at(100), Census {}) == :short_of_labels(20)
+  expect line.ask(job(1, 2), at(120), Census {}) == :go
+  expect line.jobs() == [job(1, 2)]
+}
+
+test "jobs run one at a time, in the order that they came" {
+  var line = Line.new(limit, at(0))
+  (a, b, c) = (job(3, 1), job(2, 1), job(1, 1))
+  expect line.ask(a, at(100), Census {}) == :go
+  expect line.ask(b, at(100), Census {}) == :behind(a, 1)
+  expect line.ask(c, at(100), Census {}) == :behind(b, 2)
+  expect line.ask(c, at(100), without([a])) == :behind(b, 1)
+  expect line.ask(b, at(100), Census {}) == :go
+  expect line.ask(c, at(100), without([b])) == :go
+}
+
+test "small jobs don't take the labels that a big one is waiting for" {
+  var line = Line.new(limit, at(0))
+  big = job(1, 5)
+  expect line.ask(big, at(20), Census {}) == :short_of_labels(30)
+  expect line.ask(job(2, 1), at(40), Census {}) == :behind(big, 1)
+  expect line.ask(big, at(50), Census {}) == :go
+}
+
+test "a batch that's larger than the bucket is refused, and doesn't join" {
+  var line = Line.new(limit, at(0))
+  expect line.ask(job(1, 6), at(1000), Census {}) == :too_large(5)
+  expect line.jobs() == []
+}
+
+test "a reused process number doesn't inherit the dead job's place" {
+  var line = Line.new(limit, at(0))
+  (dead, second, reused) = (job(1, 5), job(2, 1), job(1, 1, started: 7))
+  _ = line.ask(dead, at(10), Census {})
+  _ = line.ask(second, at(10), Census {})
+  expect line.ask(reused, at(10), without([dead])) == :behind(second, 1)
+}
+
+test "a restart clears the line, and the bucket refills from when the machine came up" {
+  var line = Line.new(limit, at(0))
+  expect line.ask(job(1, 1), at(1000), Census {}) == :go
+  expect line.ask(job(2, 1), at(1000), Census {}) is :behind(_, _)
+  expect line.ask(job(3, 2), at(15, "second"), Census {}) == :short_of_labels(5)
+  expect line.jobs() == [job(3, 2)]
+}
+
+test "a different limit empties the bucket, and the same one changes nothing" {
+  var line = Line.new(limit, at(0))
+  line.set_limit(limit, at(100))
+  expect line.bucket.available(100) == 5
+  line.set_limit(Limit { interval: 1, burst: 50 }, at(100))
+  expect line.bucket.available(100) == 0
+}
