@@ -1,0 +1,91 @@
+// What Linux says about the time, the boot and other processes.
+import error
+import io
+import unix { Process }
+import ./bucket { Uptime }
+import ./line { Census, Job, Now, Pid, ProcessId }
+
+pub port Proc {
+  boot_id() within forever -> ok(Text) | failed(io.Error)
+  stat(pid: Pid) within forever -> found(List<u8>) | missing | failed(io.Error)
+}
+
+default Proc = ProcFolder {}
+
+data ProcFolder {}
+
+ProcFolder is Proc {
+  fn boot_id(self) -> Proc.boot_id {
+    :ok(io.read_text("/proc/sys/kernel/random/boot_id").trim()) catch e { :failed(e) }
+  }
+
+  fn stat(self, pid: Pid) -> Proc.stat {
+    // A process that ends between the open and the read gives an error. The next open finds it
+    // gone.
+    :found(read_stat(pid) catch _ { read_stat(pid) }) catch e {
+      if e.reason is :missing | :denied { :missing } else { :failed(e) }
+    }
+  }
+}
+
+fn read_stat(pid: Pid) -> List<u8> { io.read("/proc/{pid}/stat") }
+
+pub type Health = alive | gone
+
+data Stat { health: Health, started: Int }
+
+// Reads "PID (NAME) STATE PARENT …", as in proc(5). A name may have any bytes in it, even ") ".
+fn parse_stat(contents: [u8]) -> Stat? {
+  fields = (try contents.cut_last(')').1).words().list()
+  state = try fields.get(0)
+  threads = try fields.get(17)?.to_int()
+  started = try fields.get(19)?.to_int()
+
+  // A zombie has ended, though its parent hasn't noticed. But a process also shows as one while
+  // other threads outlive its first.
+  has_ended = (state == "Z" or state == "X") and threads <= 1
+  Stat { health: if has_ended { :gone } else { :alive }, started }
+}
+
+fn stat_of(pid: Pid) -> Stat? {
+  match Proc.stat(pid) {
+    :found(contents) => parse_stat(contents) else fail error.other("can't parse /proc/{pid}/stat")
+    :missing => none
+    :failed(e) => fail e
+    :timed_out | :canceled | :malformed => fail error.other("/proc didn't answer")
+  }
+}
+
+pub fn now() -> Now {
+  boot = match Proc.boot_id() {
+    :ok(id) => id
+    :failed(e) => fail e
+    :timed_out | :canceled | :malformed => fail error.other("/proc didn't answer")
+  }
+
+  uptime = Uptime.of(Process.read_clock(:since_boot) / 1000) else panic("uptime is never negative")
+  Now { boot, uptime }
+}
+
+pub fn this_process() -> ProcessId {
+  pid = Process.pid()
+  stat = stat_of(pid) else fail error.other("/proc doesn't show this process")
+  ProcessId { pid, started: stat.started }
+}
+
+pub fn health_of(process: ProcessId) -> Health {
+  stat = stat_of(process.pid) else return :gone
+  if stat.started == process.started { stat.health } else { :gone }
+}
+
+pub fn census(jobs: [Job]) -> Census {
+  var found = Census {}
+  for job in jobs {
+    match health_of(job.process) {
+      :alive => {}
+      :gone => found.gone.push(job.process)
+    }
+  }
+
+  found
+}
