@@ -30,7 +30,7 @@ pub type Line {
   pub readonly waiting: List<Job>,
 }
 
-pub Line is Json
+pub Line is Json { is_saved = true }
 pub Line is Equal
 
 // The bucket starts empty, because nothing says what was printed a moment ago.

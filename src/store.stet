@@ -1,0 +1,34 @@
+// The file that the wrappers share. A change is made while holding a lock on its folder, which the
+// kernel releases if the holder dies. It replaces the file whole, so neither a reader nor a crash
+// ever meets half of one.
+import io
+import json
+import ./bucket { Limit }
+import ./line { Line }
+import ./machine
+
+pub type Unusable = not_set_up | damaged
+
+// Needs no lock. Read the clock afterward, so that nothing in the file is later than that reading.
+pub fn load(folder: Path) -> Line {
+  saved = io.read("{folder}/line.json") catch io.Error { reason: :missing, .. } {
+    fail Unusable.not_set_up
+  }
+
+  json.decode_saved<Line>(saved) catch _ { fail Unusable.damaged }
+}
+
+fn save(folder: Path, line: Line) { io.save("{folder}/line.json", json.encode(line) + "\n") }
+
+// Sets the limit, and keeps the line if there's one that can be read.
+pub fn set_up(folder: Path, limit: Limit) {
+  io.make_folders(folder)
+  _lock = io.lock("{folder}/")
+  var line = load(folder) catch Unusable(problem) {
+    if problem is :damaged { Log.line("label-pacer: replacing the damaged line.json") }
+    Line.new(limit, machine.now())
+  }
+
+  line.set_limit(limit, machine.now())
+  save(folder, line)
+}
