@@ -5,9 +5,12 @@ import io
 import settings
 import system
 import ./bucket { Interval, Labels, Limit }
+import ./launch { Launcher, Words }
+import ./line { Job }
 import ./machine
 import ./report
 import ./store
+import ./turn
 
 // Makes print commands share one speed limit.
 data Options {
@@ -16,8 +19,9 @@ data Options {
 }
 
 type Action =
-  | setup(Setup)  // set the limit that every caller shares
-  | status        // show the bucket and the line
+  | setup(Setup)                            // set the limit that every caller shares
+  | run(labels: Labels, command: cli.Rest)  // wait for a turn, and then run the command
+  | status                                  // show the bucket and the line
 
 data Setup {
   interval: Duration,  // the time that the printer needs for each label, such as 500ms
@@ -41,6 +45,33 @@ fn set_up(folder: Path, options: Setup) -> u8 {
   0
 }
 
+// The codes are a shell's.
+fn cannot_run(program: Str, reason: system.FsError) -> u8 {
+  complain(if reason is :missing { 127 } else { 126 }, "can't run {program}: {reason}")
+}
+
+// Doesn't return if the command starts.
+fn run(folder: Path, labels: Labels, rest: [Text]) -> u8 {
+  words = Words.of(copy if rest.first() == "--" { rest[1..] } else { rest })
+    else return complain(pacer_failed, "a command has to follow the number of labels")
+  program = words[0]
+
+  // A mistyped command shouldn't wait in line, or use up labels.
+  match Launcher.check(words) {
+    :found => {}
+    :failed(reason) => return cannot_run(program, reason)
+    :timed_out | :canceled | :malformed =>
+      return complain(pacer_failed, "couldn't look for {program}")
+  }
+
+  job = Job { process: machine.this_process(), labels, program, joined: machine.now().uptime }
+  turn.wait_for_turn(folder, job)
+  match Launcher.replace(words) {
+    :failed(reason) => cannot_run(program, reason)
+    :timed_out | :canceled | :malformed => complain(pacer_failed, "{program} wasn't started")
+  }
+}
+
 fn show_status(folder: Path) -> u8 {
   var line = store.load(folder)
   now = machine.now()
@@ -62,11 +93,13 @@ fn main() -> u8 {
 
   match options.action {
     :setup(setup) => set_up(folder, setup)
+    :run(labels, command) => run(folder, labels, command.texts())
     :status => show_status(folder)
   } catch e {
     message = match e {
       store.Unusable(:not_set_up) => "no limit is set in {folder}, so run `label-pacer setup`"
       store.Unusable(:damaged) => "{folder}/line.json is damaged, so run `label-pacer setup` again"
+      turn.TooLarge(batch) => "{batch.labels} labels are too many at once, so split them into batches of up to {batch.burst}"
       io.Error(cause) => "{cause}"
       error.Error(cause) => "{cause}"
     }

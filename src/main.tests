@@ -1,8 +1,11 @@
-// These tests run the real main on a simulated machine. Only /proc is a fake of our own.
+// These tests run the real main on a simulated machine. /proc and the print command are our fakes.
+import tasks
 import unix { Process }
 import server/scenarios {
-  CommandResult, check_all_or_nothing, move_clock, run_command, wait, write_file,
+  CommandResult, HostProcess, start_command, check_all_or_nothing, move_clock, run_command, wait,
+  write_file,
 }
+import ./launch { Launcher, Words }
 import ./line { Pid }
 import ./machine { Proc }
 
@@ -17,7 +20,24 @@ FakeProc is Proc {
   }
 }
 
-with Proc = FakeProc {}
+// `lp SECONDS` prints the uptime in milliseconds, and takes that long.
+data FakeLauncher {}
+
+FakeLauncher is Launcher {
+  fn check(self, words: Words) -> Launcher.check {
+    if words[0] == "lp" { :found } else { :failed(:missing) }
+  }
+
+  fn replace(self, words: Words) -> Launcher.replace {
+    Console.print("{uptime_ms()}")
+    _ = tasks.sleep(1s * (words.get(1)?.to_int() else 0))
+    tasks.quit(0)
+  }
+}
+
+with Proc = FakeProc {}, Launcher = FakeLauncher {}
+
+fn uptime_ms() -> Int { Process.read_clock(:since_boot) / 1_000_000 }
 
 fn at_bench(scene: fn()) {
   scenarios.run(main, autostart: false, settings: ["LABEL_PACER_DIR=bench"], scene)
@@ -93,5 +113,84 @@ test "whatever fails during setup, the limit is the old one or the new one" with
     check_all_or_nothing("setup --interval 24h --burst 9", reads: ["status"], ignored_files: [
       "bench/line.json",
     ])
+  })
+}
+
+// Starts a wrapper, and gives it a moment to join the line.
+fn queue(arguments: Str) -> HostProcess {
+  process = start_command("run {arguments}")
+  wait(10ms)
+  process
+}
+
+// Waits for the wrappers, and returns how many whole seconds after `start_ms` each was let go.
+fn seconds_let_go(processes: [HostProcess], start_ms: Int) -> List<Int> {
+  processes.map(process => {
+    expect process.wait_for_exit(1h) == 0
+    ((process.stdout().trim().to_int() else panic("it didn't print")) - start_ms) / 1000
+  })
+}
+
+test "a burst goes at once, and the rest at the printer's pace" with scenarios {
+  with_printer(() => {
+    wait(1m)
+    start = uptime_ms()
+    jobs = [queue("3 lp"), queue("2 lp"), queue("1 lp"), queue("4 -- lp")]
+    expect seconds_let_go(jobs, start) == [0, 0, 1, 5]
+  })
+}
+
+test "a command has the printer to itself until it ends" with scenarios {
+  with_printer(() => {
+    wait(1m)
+    start = uptime_ms()
+    jobs = [queue("1 lp 30"), queue("2 lp 10"), queue("1 lp")]
+    wait(3s)
+    expect status() == """
+      5 of 5 labels available, and one more every 1s
+      PLACE        PID  LABELS  AGE  PROGRAM
+      running  4000001       1   3s  lp
+      1        4000002       2   3s  lp
+      2        4000003       1   3s  lp
+
+      """
+    expect seconds_let_go(jobs, start) == [0, 30, 40]
+    expect status().ends_with("nobody is in line\n")
+  })
+}
+
+test "a big batch gets its turn while small ones keep coming" with scenarios {
+  start = uptime_ms()
+  with_printer(() => {
+    var jobs: List<HostProcess> = [queue("1 lp"), queue("5 lp")]
+    for _ in 0..4 {
+      jobs.push(queue("1 lp"))
+      wait(900ms)
+    }
+
+    expect seconds_let_go(jobs, start) == [1, 6, 7, 8, 9, 10]
+  })
+}
+
+test "a job that can't be done is refused at once, and costs no labels" with scenarios {
+  with_printer(() => {
+    wait(1m)
+    expect run_command("run 6 lp")
+      == refusal("6 labels are too many at once, so split them into batches of up to 5")
+    expect run_command("run 1 lq") == refusal("can't run lq: no such file or folder", 127)
+    expect run_command("run 1 --") == refusal("a command has to follow the number of labels")
+    expect run_command("run 0 lp").exit_code == 125
+    expect status() == idle_with(5)
+  })
+}
+
+test "a waiter follows a new limit" with scenarios {
+  with_printer(() => {
+    expect run_command("setup --interval 1h --burst 5").exit_code == 0
+    (big, small) = (queue("5 lp"), queue("2 lp"))
+    start = uptime_ms()
+    expect run_command("setup --interval 1s --burst 3").exit_code == 0
+    expect big.wait_for_exit(2s) == 125
+    expect seconds_let_go([small], start) == [2]
   })
 }

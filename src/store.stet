@@ -4,7 +4,7 @@
 import io
 import json
 import ./bucket { Limit }
-import ./line { Line }
+import ./line { Answer, Job, Line }
 import ./machine
 
 pub type Unusable = not_set_up | damaged
@@ -31,4 +31,15 @@ pub fn set_up(folder: Path, limit: Limit) {
 
   line.set_limit(limit, machine.now())
   save(folder, line)
+}
+
+// Asks whether the job may go. What the answer changed is on the disk before it's returned.
+pub fn ask(folder: Path, job: Job) -> Answer {
+  _lock = io.lock("{folder}/")
+  saved = load(folder)
+  census = machine.census(saved.jobs())
+  var line = copy saved
+  answer = line.ask(job, machine.now(), census)
+  if line != saved { save(folder, line) }
+  answer
 }

@@ -1,0 +1,40 @@
+// Waiting for a turn. The lock is only held inside `store.ask`, and never during a sleep.
+import error
+import tasks
+import ./bucket { Labels }
+import ./line { Job, ProcessId }
+import ./machine
+import ./store
+
+pub data TooLarge { labels: Labels, burst: Labels }
+
+// How often a waiter looks in /proc for the job ahead of it.
+const watch_every = 50ms
+
+// How often the first waiter asks again regardless, in case the limit has changed. Those behind it
+// ask less often, so that a long line doesn't keep the lock busy.
+const ask_every = 1s
+
+fn sleep(time: Duration) {
+  if tasks.sleep(time) is not :woke { fail error.other("the wait was interrupted") }
+}
+
+// Sleeps until something happens to the process, or the time is up.
+fn watch(process: ProcessId, time: Duration) {
+  for _ in 0..time / watch_every {
+    sleep(watch_every)
+    if machine.health_of(process) is :gone { return }
+  }
+}
+
+// Returns once the job's labels are paid for, and the file shows it as the running one.
+pub fn wait_for_turn(folder: Path, job: Job) {
+  loop {
+    match store.ask(folder, job) {
+      :go => return
+      :behind(next, jobs_ahead) => watch(next.process, ask_every * jobs_ahead)
+      :short_of_labels(micros) => sleep(min(micros * 1us, ask_every))
+      :too_large(burst) => fail TooLarge { labels: job.labels, burst }
+    }
+  }
+}
