@@ -1,22 +1,28 @@
 // These tests run the real main on a simulated machine. /proc and the print command are our fakes.
+import io
 import tasks
 import unix { Process }
 import server/scenarios {
-  CommandResult, HostProcess, start_command, check_all_or_nothing, move_clock, run_command, wait,
-  write_file,
+  CommandResult, HostProcess, start_command, check_all_or_nothing, move_clock, run_command,
+  set_disk_fault, wait, write_file,
 }
 import ./launch { Launcher, Words }
 import ./line { Pid }
 import ./machine { Proc }
 
-shared type FakeProc { boot: Int = 1 }
+// `strangers` are numbers that have been given to processes that started later than any wrapper.
+shared type FakeProc { strangers: List<Pid> = [], is_broken: Bool = false }
 
 FakeProc is Proc {
-  fn boot_id(self) -> Proc.boot_id { :ok("boot-{@boot}") }
+  fn boot_id(self) -> Proc.boot_id {
+    if @is_broken { :failed(io.error("/proc", :missing)) } else { :ok("boot-1") }
+  }
 
   fn stat(self, pid: Pid) -> Proc.stat {
-    if not Process.is_alive(pid) { return :missing }
-    :found("{pid} (lp) S 1 1 1 0 -1 0 0 0 0 0 0 0 0 0 20 0 1 0 500 0 0\n".into_bytes())
+    is_stranger = @strangers.has(pid)
+    if not is_stranger and not Process.is_alive(pid) { return :missing }
+    started = if is_stranger { 900 } else { 500 }
+    :found("{pid} (lp) S 1 1 1 0 -1 0 0 0 0 0 0 0 0 0 20 0 1 0 {started} 0 0\n".into_bytes())
   }
 }
 
@@ -192,5 +198,82 @@ test "a waiter follows a new limit" with scenarios {
     expect run_command("setup --interval 1s --burst 3").exit_code == 0
     expect big.wait_for_exit(2s) == 125
     expect seconds_let_go([small], start) == [2]
+  })
+}
+
+test "setting the date doesn't hurry or hold up a waiter" with scenarios {
+  start = uptime_ms()
+  with_printer(() => {
+    jobs = [queue("5 lp"), queue("5 lp")]
+    wait(2s)
+    move_clock(each(24h, -24h))
+    expect seconds_let_go(jobs, start) == [5, 10]
+  })
+}
+
+test "a killed waiter doesn't hold up the line, even if its number is reused" with scenarios {
+  start = uptime_ms()
+  with_printer(() => {
+    (victim, survivor) = (queue("5 lp"), queue("2 lp"))
+    victim.signal(each(:kill, :int))
+    if each(false, true) { Proc.strangers.push(4_000_001) }
+    expect seconds_let_go([survivor], start) == [2]
+  })
+}
+
+test "a killed command frees the printer, but its labels stay spent" with scenarios {
+  with_printer(() => {
+    wait(1m)
+    start = uptime_ms()
+    (victim, survivor) = (queue("5 lp 999"), queue("2 lp"))
+    victim.signal(:kill)
+    expect seconds_let_go([survivor], start) == [2]
+  })
+}
+
+// A scene begins just after a boot. The job in this file has the number and start time of a process
+// that's alive now.
+test "a file from an earlier boot neither blocks the line nor gives labels" with scenarios {
+  at_bench(() => {
+    bucket = `{"limit":{"interval":1000000,"burst":5},"empty_at":` + each("0}", "999000000}")
+    job = `{"process":{"pid":7,"started":900},"labels":1,"program":"lp","joined":0}`
+    write_file(
+      "bench/line.json",
+      `{"boot":"boot-0","bucket":` + bucket + `,"running":` + job + `,"waiting":[` + job + "]}",
+    )
+    Proc.strangers.push(7)
+    expect status() == idle_with(0)
+    expect seconds_let_go([queue("3 lp"), queue("5 lp")], 0) == [3, 8]
+  })
+}
+
+test "a job doesn't go if its labels can't be recorded" with scenarios {
+  with_printer(() => {
+    wait(1m)
+    set_disk_fault(:full)
+    result = run_command("run 1 lp")
+    expect result.exit_code == 125 and result.stdout == ""
+  })
+}
+
+test "a job doesn't go if /proc can't be read" with scenarios {
+  with_printer(() => {
+    wait(1m)
+    Proc.is_broken = true
+    expect run_command("run 1 lp") == refusal(`"/proc": no such file or folder`)
+  })
+}
+
+test "whatever fails among several callers, the pace holds and the line moves on" with scenarios {
+  start = uptime_ms()
+  with_printer(() => {
+    wait(5s)
+    var results = simulate(() => tasks.map_index(3, _ => run_command("run 4 lp")))
+    results.push(run_command("run 4 lp"))
+    expect results[3].exit_code == 0
+
+    // The bucket began empty, and each job took four seconds' worth.
+    times = results.filter_map(result => result.stdout.trim().to_int()).sorted()
+    for index, time in times { expect time - start >= 4000 * (index + 1) }
   })
 }

@@ -1,0 +1,130 @@
+#!/usr/bin/env python3
+"""Runs crowds of the built wrapper, $PROGRAM, against the real kernel, and kills some of them."""
+import fcntl
+import json
+import os
+import random
+import subprocess
+import time
+
+PROGRAM = os.environ["PROGRAM"]
+PATIENCE = 120  # seconds, after which the line counts as blocked
+started = []
+
+
+def set_up(folder, interval, burst):
+    os.environ["LABEL_PACER_DIR"] = os.path.abspath(folder)
+    subprocess.run([PROGRAM, "setup", "--interval", interval, "--burst", str(burst)], check=True)
+
+
+def start(labels, *command, **options):
+    started.append(subprocess.Popen([PROGRAM, "run", str(labels), *command], **options))
+    return started[-1]
+
+
+def pids_in_line():
+    status = subprocess.run([PROGRAM, "status"], check=True, capture_output=True, text=True)
+    return [int(row.split()[1]) for row in status.stdout.splitlines()[2:]]
+
+
+def wait_until(condition):
+    deadline = time.monotonic() + PATIENCE
+    while not condition():
+        assert time.monotonic() < deadline
+        time.sleep(0.005)
+
+
+def queue(labels, *command, **options):
+    """Starts a wrapper, and waits until it's in line."""
+    process = start(labels, *command, **options)
+    wait_until(lambda: process.pid in pids_in_line())
+    return process
+
+
+def hold_printer():
+    """Starts a job that runs until its input is closed."""
+    return queue(1, "cat", stdin=subprocess.PIPE)
+
+
+def test_pace_holds_through_kills():
+    interval_ns, burst = 10_000_000, 8
+    set_up("pace", "10ms", burst)
+    time.sleep(0.2)
+    previous = time.time_ns()
+    rng = random.Random(1)
+    survivors = []
+    for _ in range(200):
+        labels = rng.randint(1, burst)
+        process = start(labels, "sh", "-c", f"echo {labels} $(date +%s%N) >> printed")
+        if rng.random() < 0.3:
+            time.sleep(rng.random() * 0.006)  # About when it takes the lock and saves.
+            process.kill()  # It's left as a zombie.
+        else:
+            survivors.append(process)
+
+    assert [process.wait(PATIENCE) for process in survivors] == [0] * len(survivors)
+    printed = [tuple(map(int, row.split())) for row in open("printed")]
+    assert len(printed) >= len(survivors)
+
+    # Each job was let go after the time that the one before it printed, and before its own.
+    for first in range(len(printed)):
+        total = 0
+        for labels, at in printed[first:]:
+            total += labels
+            assert total <= burst + (at - previous) // interval_ns
+        previous = printed[first][1]
+
+
+def test_jobs_run_alone_and_in_order():
+    set_up("order", "1ms", 50)
+    holder = hold_printer()
+    jobs = [
+        queue(50 if n % 3 == 0 else 1, "sh", "-c", f"echo {n} >> ran; sleep 0.06; echo {n} >> ran")
+        for n in range(12)
+    ]
+    assert pids_in_line() == [process.pid for process in [holder, *jobs]]
+    holder.stdin.close()
+    assert [job.wait(PATIENCE) for job in jobs] == [0] * 12
+    assert open("ran").read().split() == [str(n) for n in range(12) for _ in range(2)]
+
+
+def test_reused_number_does_not_block():
+    set_up("reused", "1ms", 5)
+    holder = hold_printer()
+    holder.kill()
+    holder.wait()
+    with open("reused/line.json") as file:
+        line = json.load(file)
+    job = line.get("running") or line["waiting"][0]
+    job["process"] = {"pid": 1, "started": job["process"]["started"] + 100}
+    with open("reused/line.json", "w") as file:
+        json.dump(line, file)
+    assert start(1, "true").wait(PATIENCE) == 0
+
+
+def test_sleepers_leave_the_lock_free():
+    set_up("asleep", "1h", 5)
+    waiters = [queue(1, "true"), queue(1, "true")]
+    folder = os.open("asleep", os.O_RDONLY)
+
+    def can_lock():
+        try:
+            fcntl.flock(folder, fcntl.LOCK_EX | fcntl.LOCK_NB)
+        except BlockingIOError:
+            return False
+        return True
+
+    wait_until(can_lock)
+    os.close(folder)
+    assert [waiter.poll() for waiter in waiters] == [None, None]
+
+
+for name, test in list(globals().items()):
+    if name.startswith("test_"):
+        try:
+            test()
+        finally:
+            while started:
+                leftover = started.pop()
+                leftover.kill()
+                leftover.wait()
