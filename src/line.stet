@@ -13,8 +13,8 @@ pub data Now { boot: Text, uptime: Uptime }
 
 pub data Job { process: ProcessId, labels: Labels, program: Text, joined: Uptime }
 
-// What has become of the line's processes. Any that isn't listed counts as alive.
-pub data Census { gone: List<ProcessId> = [] }
+// What has become of the line's processes. Any that isn't listed counts as alive and awake.
+pub data Census { gone: List<ProcessId> = [], suspended: List<ProcessId> = [] }
 
 pub type Answer =
   | go                                  // The labels are paid for, and the job is the running one.
@@ -68,8 +68,11 @@ pub fn Line.ask(edit self, job: Job, now: Now, census: Census) -> Answer {
   place = @waiting.find_where(other => other.process == job.process) else @waiting.size
   if place == @waiting.size { @waiting.push(job) }
 
-  jobs_ahead = place + if @running is none { 0 } else { 1 }
-  if @waiting[..place].last() is some(next) { return :behind(next, jobs_ahead) }
+  // A suspended waiter keeps its place, but can't use its turn, so it doesn't hold up the others. A
+  // suspended command does, since it may be halfway through a label.
+  ahead = @waiting[..place].filter(other => not census.suspended.has(other.process))
+  jobs_ahead = ahead.size + if @running is none { 0 } else { 1 }
+  if ahead.last() is some(next) { return :behind(next, jobs_ahead) }
   if @running is some(next) { return :behind(next, jobs_ahead) }
   if @bucket.spend(job.labels, now.uptime) is some(micros) { return :short_of_labels(micros) }
 

@@ -63,3 +63,18 @@ test "a different limit empties the bucket, and the same one changes nothing" {
   line.set_limit(Limit { interval: 1, burst: 50 }, at(100))
   expect line.bucket.available(100) == 0
 }
+
+test "a suspended waiter is passed over, and has its place back when it wakes" {
+  var line = Line.new(limit, at(0))
+  (sleeper, second, third) = (job(1, 5), job(2, 1), job(3, 1))
+  _ = line.ask(sleeper, at(10), Census {})
+  expect line.ask(second, at(10), Census { suspended: [sleeper.process] }) == :go
+  expect line.ask(third, at(20), without([second])) == :behind(sleeper, 1)
+}
+
+test "a suspended command keeps the printer" {
+  var line = Line.new(limit, at(0))
+  first = job(1, 1)
+  expect line.ask(first, at(100), Census {}) == :go
+  expect line.ask(job(2, 1), at(100), Census { suspended: [first.process] }) == :behind(first, 1)
+}

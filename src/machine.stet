@@ -30,7 +30,7 @@ ProcFolder is Proc {
 
 fn read_stat(pid: Pid) -> List<u8> { io.read("/proc/{pid}/stat") }
 
-pub type Health = alive | gone
+pub type Health = alive | suspended | gone
 
 data Stat { health: Health, started: Int }
 
@@ -44,7 +44,8 @@ fn parse_stat(contents: [u8]) -> Stat? {
   // A zombie has ended, though its parent hasn't noticed. But a process also shows as one while
   // other threads outlive its first.
   has_ended = (state == "Z" or state == "X") and threads <= 1
-  Stat { health: if has_ended { :gone } else { :alive }, started }
+  health: Health = if has_ended { :gone } else if state == "T" { :suspended } else { :alive }
+  Stat { health, started }
 }
 
 fn stat_of(pid: Pid) -> Stat? {
@@ -83,6 +84,7 @@ pub fn census(jobs: [Job]) -> Census {
   for job in jobs {
     match health_of(job.process) {
       :alive => {}
+      :suspended => found.suspended.push(job.process)
       :gone => found.gone.push(job.process)
     }
   }

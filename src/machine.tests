@@ -21,6 +21,11 @@ test "another process with the same number isn't the one that we knew" {
   expect health_of(watched) == :gone
 }
 
+test "a process is suspended after Ctrl-Z" {
+  show("T")
+  expect health_of(watched) == :suspended
+}
+
 test "a zombie is gone, unless it still has threads" {
   show("Z")
   expect health_of(watched) == :gone

@@ -75,8 +75,9 @@ fn run(folder: Path, labels: Labels, rest: [Text]) -> u8 {
 fn show_status(folder: Path) -> u8 {
   var line = store.load(folder)
   now = machine.now()
-  line.catch_up(now, machine.census(line.jobs()))
-  io.write_stdout(report.status(line, now))
+  census = machine.census(line.jobs())
+  line.catch_up(now, census)
+  io.write_stdout(report.status(line, now, census))
   0
 }
 

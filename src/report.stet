@@ -1,21 +1,22 @@
 // The text that `status` prints.
 import unicode
-import ./line { Job, Line, Now }
+import ./line { Census, Job, Line, Now }
 
-fn row(place: Str, job: Job, now: Now) -> List<Text> {
+fn row(place: Str, job: Job, now: Now, census: Census) -> List<Text> {
   age = Duration.from_seconds((now.uptime - job.joined) / 1_000_000)
-  [place, "{job.process.pid}", "{job.labels}", "{age}", job.program]
+  note = if census.suspended.has(job.process) { " (suspended)" } else { "" }
+  [place, "{job.process.pid}", "{job.labels}", "{age}", "{job.program}{note}"]
 }
 
 // `line` has to have caught up with `now`.
-pub fn status(line: Line, now: Now) -> Text {
+pub fn status(line: Line, now: Now, census: Census) -> Text {
   limit = line.bucket.limit
   heading = "{line.bucket.available(now.uptime)} of {limit.burst.with_noun("label", "labels")} "
     + "available, and one more every {limit.interval * 1us}\n"
   if line.jobs().is_empty() { return heading + "nobody is in line\n" }
 
   var rows: List<List<Text>> = [["PLACE", "PID", "LABELS", "AGE", "PROGRAM"]]
-  if line.running is some(job) { rows.push(row("running", job, now)) }
-  for index, job in line.waiting { rows.push(row("{index + 1}", job, now)) }
+  if line.running is some(job) { rows.push(row("running", job, now, census)) }
+  for index, job in line.waiting { rows.push(row("{index + 1}", job, now, census)) }
   heading + unicode.format_table(rows, [:left, :right, :right, :right, :left])
 }

@@ -21,9 +21,11 @@ fn sleep(time: Duration) {
 
 // Sleeps until something happens to the process, or the time is up.
 fn watch(process: ProcessId, time: Duration) {
+  at_first = machine.health_of(process)
+  if at_first is :gone { return }
   for _ in 0..time / watch_every {
     sleep(watch_every)
-    if machine.health_of(process) is :gone { return }
+    if machine.health_of(process) != at_first { return }
   }
 }
 

@@ -1,9 +1,11 @@
 #!/usr/bin/env python3
 """Runs crowds of the built wrapper, $PROGRAM, against the real kernel, and kills some of them."""
+import contextlib
 import fcntl
 import json
 import os
 import random
+import signal
 import subprocess
 import time
 
@@ -22,9 +24,12 @@ def start(labels, *command, **options):
     return started[-1]
 
 
+def status():
+    return subprocess.run([PROGRAM, "status"], check=True, capture_output=True, text=True).stdout
+
+
 def pids_in_line():
-    status = subprocess.run([PROGRAM, "status"], check=True, capture_output=True, text=True)
-    return [int(row.split()[1]) for row in status.stdout.splitlines()[2:]]
+    return [int(row.split()[1]) for row in status().splitlines()[2:]]
 
 
 def wait_until(condition):
@@ -39,6 +44,23 @@ def queue(labels, *command, **options):
     process = start(labels, *command, **options)
     wait_until(lambda: process.pid in pids_in_line())
     return process
+
+
+@contextlib.contextmanager
+def lock(folder):
+    """Holds the wrappers' lock."""
+    descriptor = os.open(folder, os.O_RDONLY)
+
+    def can_lock():
+        try:
+            fcntl.flock(descriptor, fcntl.LOCK_EX | fcntl.LOCK_NB)
+        except BlockingIOError:
+            return False
+        return True
+
+    wait_until(can_lock)
+    yield
+    os.close(descriptor)
 
 
 def hold_printer():
@@ -102,21 +124,24 @@ def test_reused_number_does_not_block():
     assert start(1, "true").wait(PATIENCE) == 0
 
 
+def test_suspended_waiter_is_passed_over():
+    set_up("suspended", "1ms", 5)
+    holder = hold_printer()
+    sleeper, other = queue(1, "true"), queue(1, "true")
+    with lock("suspended"):  # So it isn't stopped in the instant that it holds the lock.
+        sleeper.send_signal(signal.SIGSTOP)
+        wait_until(lambda: "true (suspended)" in status())
+    holder.stdin.close()
+    assert other.wait(PATIENCE) == 0
+    sleeper.send_signal(signal.SIGCONT)
+    assert sleeper.wait(PATIENCE) == 0
+
+
 def test_sleepers_leave_the_lock_free():
     set_up("asleep", "1h", 5)
     waiters = [queue(1, "true"), queue(1, "true")]
-    folder = os.open("asleep", os.O_RDONLY)
-
-    def can_lock():
-        try:
-            fcntl.flock(folder, fcntl.LOCK_EX | fcntl.LOCK_NB)
-        except BlockingIOError:
-            return False
-        return True
-
-    wait_until(can_lock)
-    os.close(folder)
-    assert [waiter.poll() for waiter in waiters] == [None, None]
+    with lock("asleep"):
+        assert [waiter.poll() for waiter in waiters] == [None, None]
 
 
 for name, test in list(globals().items()):
