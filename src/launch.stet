@@ -2,15 +2,24 @@
 // signals, its exit status is ours, and /proc shows the job as alive for just as long as it runs.
 import exec
 import system
+import ./line { ProcessId }
 
 pub type Words = List<Text> where it.size > 0
+
+fn mark(process: ProcessId) -> Text { "{process.pid}:{process.started}" }
+
+// Returns true if this wrapper was started by the command that runs in `process`, however
+// indirectly.
+pub fn is_part_of(process: ProcessId) -> Bool {
+  Env.get("LABEL_PACER_JOB") is some(inherited) and "{inherited}" == mark(process)
+}
 
 pub port Launcher {
   // Says why the command couldn't be started, if that can be told without trying.
   check(words: Words) within forever -> found | failed(system.FsError)
 
   // Only returns if the command couldn't be started.
-  replace(words: Words) within forever -> failed(system.FsError)
+  replace(words: Words, process: ProcessId) within forever -> failed(system.FsError)
 }
 
 default Launcher = ThisProcess {}
@@ -23,8 +32,12 @@ ThisProcess is Launcher {
     :found
   }
 
-  fn replace(self, words: Words) -> Launcher.replace {
-    options = exec.Start { passes_inherited_fds: true }
+  fn replace(self, words: Words, process: ProcessId) -> Launcher.replace {
+    options = exec.Start {
+      passes_inherited_fds: true,
+      env: [exec.Variable { name: "LABEL_PACER_JOB", value: mark(process) }],
+    }
+
     :failed(exec.replace(exec.any_program(words[0], words[1..]), options))
   }
 }

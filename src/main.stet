@@ -64,9 +64,17 @@ fn run(folder: Path, labels: Labels, rest: [Text]) -> u8 {
       return complain(pacer_failed, "couldn't look for {program}")
   }
 
+  // That job can't end until we do, so waiting for it would block the line for good.
+  if store.load(folder).running is some(outer) and launch.is_part_of(outer.process) {
+    return complain(
+      pacer_failed,
+      "this is inside a job that has the printer, and can't wait for it",
+    )
+  }
+
   job = Job { process: machine.this_process(), labels, program, joined: machine.now().uptime }
   turn.wait_for_turn(folder, job)
-  match Launcher.replace(words) {
+  match Launcher.replace(words, job.process) {
     :failed(reason) => cannot_run(program, reason)
     :timed_out | :canceled | :malformed => complain(pacer_failed, "{program} wasn't started")
   }

@@ -7,7 +7,7 @@ import server/scenarios {
   set_disk_fault, wait, write_file,
 }
 import ./launch { Launcher, Words }
-import ./line { Pid }
+import ./line { Pid, ProcessId }
 import ./machine { Proc }
 
 // `strangers` are numbers that have been given to processes that started later than any wrapper.
@@ -34,7 +34,7 @@ FakeLauncher is Launcher {
     if words[0] == "lp" { :found } else { :failed(:missing) }
   }
 
-  fn replace(self, words: Words) -> Launcher.replace {
+  fn replace(self, words: Words, _process: ProcessId) -> Launcher.replace {
     Console.print("{uptime_ms()}")
     _ = tasks.sleep(1s * (words.get(1)?.to_int() else 0))
     tasks.quit(0)

@@ -48,3 +48,12 @@ chmod +x "$name"
 expect_exit 0 "$PROGRAM" run 1 "$name"
 grep -q '^running .* ./a) Z' out
 [ "$(tr -cd '\033' < out | wc -c)" = 0 ]
+
+# A command that calls the wrapper again is refused, where it would wait for itself. But it may
+# print on another printer.
+expect_exit 125 timeout 60 "$PROGRAM" run 1 sh -c '"$PROGRAM" run 1 touch ran; exit $?'
+grep -q 'inside a job that has the printer' err
+expect_exit 125 timeout 60 "$PROGRAM" run 1 "$PROGRAM" run 1 touch ran
+[ ! -e ran ]
+"$PROGRAM" --dir other setup --interval 1ms --burst 1
+expect_exit 0 timeout 60 "$PROGRAM" run 1 "$PROGRAM" --dir other run 1 true
