@@ -1,5 +1,7 @@
 // The waiting line, and the decision to let a job go. It's told the time and who is still alive,
 // and reaches nothing itself.
+part promises
+
 import json { Json }
 import ./bucket { Bucket, Labels, Limit, Uptime }
 
@@ -62,6 +64,31 @@ pub fn Line.set_limit(edit self, limit: Limit, now: Now) {
 
 // Puts the job at the back of the line unless it's in it, and decides whether it may go.
 pub fn Line.ask(edit self, job: Job, now: Now, census: Census) -> Answer {
+  // A job goes exactly when nobody who's alive is in its way, and the bucket has its labels.
+  claim if not census.gone.has(job.process) {
+    (result is :go)
+      == (is_next(old self, job, now, census) and cost(old self, job) <= credit(old self, now))
+  }
+
+  // Only a job that goes takes anything from the bucket, and it pays in full.
+  claim @boot == now.boot and @bucket.limit == old @bucket.limit
+  claim credit(self, now) == credit(old self, now) - if result is :go { cost(self, job) } else { 0 }
+  claim if result is :go { credit(self, now) >= 0 and @running == job }
+
+  // It's only refused if it's larger than the burst, and never told to wait longer than it has to.
+  claim (result is :too_large(_)) == (job.labels > @bucket.limit.burst)
+  claim if result is :short_of_labels(micros) { micros == cost(self, job) - credit(self, now) }
+
+  // A command has the printer until it's gone.
+  claim if old @boot == now.boot
+      and old @running is some(other)
+      and not census.gone.has(other.process) {
+    @running == other and result is not :go
+  }
+
+  // Those who are alive stay in order, and a newcomer goes behind them all.
+  claim keeps_order(survivors(old self, now, census), @waiting, job, result)
+
   @catch_up(now, census)
   if job.labels > @bucket.limit.burst { return :too_large(@bucket.limit.burst) }
 
