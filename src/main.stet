@@ -12,6 +12,11 @@ import ./report
 import ./store
 import ./turn
 
+// No command is started until its job has been let go.
+claim before Launcher.replace(_, process) {
+  last turn.wait_for_turn(_, job) returned _ and job.process == process
+}
+
 // Makes print commands share one speed limit.
 data Options {
   dir: cli.File?,  // the printer's folder (else $LABEL_PACER_DIR, or /var/lib/label-pacer)

@@ -18,7 +18,11 @@ pub fn load(folder: Path) -> Line {
   json.decode_saved<Line>(saved) catch _ { fail Unusable.damaged }
 }
 
-fn save(folder: Path, line: Line) { io.save("{folder}/line.json", json.encode(line) + "\n") }
+fn save(folder: Path, line: Line) {
+  claim if succeeds { io.save returned _ }
+
+  io.save("{folder}/line.json", json.encode(line) + "\n")
+}
 
 // Sets the limit, and keeps the line if there's one that can be read.
 pub fn set_up(folder: Path, limit: Limit) {
@@ -35,6 +39,15 @@ pub fn set_up(folder: Path, limit: Limit) {
 
 // Asks whether the job may go. What the answer changed is on the disk before it's returned.
 pub fn ask(folder: Path, job: Job) -> Answer {
+  claim if succeeds and result is :go {
+    last Line.ask(_, job, _, _) returned :go
+      and last save(_, written) returned _
+      and written.running == job
+  }
+
+  claim before load(_) { io.lock returned _ }
+  claim before machine.now() { load returned _ }
+
   _lock = io.lock("{folder}/")
   saved = load(folder)
   census = machine.census(saved.jobs())
