@@ -38,6 +38,11 @@ ThisProcess is Launcher {
       env: [exec.Variable { name: "LABEL_PACER_JOB", value: mark(process) }],
     }
 
-    :failed(exec.replace(exec.any_program(words[0], words[1..]), options))
+    reason = exec.replace(exec.any_program(words[0], words[1..]), options)
+    if reason is not :invalid { return :failed(reason) }
+
+    // The kernel won't run a script that has no #! line, but the caller's shell would have.
+    shell_words: List<Text> = ["-c", `exec "$@"`, "label-pacer"]
+    :failed(exec.replace(exec.any_program("/bin/sh", shell_words + words), options))
   }
 }

@@ -41,6 +41,12 @@ expect_exit 143 "$PROGRAM" run 1 sh -c 'kill -TERM $$'
 expect_exit 127 "$PROGRAM" run 1 no-such-command
 expect_exit 126 "$PROGRAM" run 1 ./labels
 
+# A script with no #! line.
+echo 'echo "$1"; exit 3' > plain
+chmod +x plain
+expect_exit 3 "$PROGRAM" run 1 ./plain '$(date) *'
+[ "$(cat out)" = '$(date) *' ]
+
 # A program with an awkward name, which the file has to hold and status has to show safely.
 name=$(printf './a) Z "\033\377')
 printf '#!/bin/sh\n"$PROGRAM" status\n' > "$name"
