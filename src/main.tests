@@ -11,14 +11,15 @@ import ./line { Pid, ProcessId }
 import ./machine { Proc }
 
 // `strangers` are numbers that have been given to processes that started later than any wrapper.
-shared type FakeProc { strangers: List<Pid> = [], is_broken: Bool = false }
+shared type FakeProc { strangers: List<Pid> = [], unreadable: Text = "" }
 
 FakeProc is Proc {
   fn boot_id(self) -> Proc.boot_id {
-    if @is_broken { :failed(io.error("/proc", :missing)) } else { :ok("boot-1") }
+    if @unreadable == "boot_id" { :failed(io.error("/proc", :missing)) } else { :ok("boot-1") }
   }
 
   fn stat(self, pid: Pid) -> Proc.stat {
+    if @unreadable == "stat" { return :failed(io.error("/proc", :missing)) }
     is_stranger = @strangers.has(pid)
     if not is_stranger and not Process.is_alive(pid) { return :missing }
     started = if is_stranger { 900 } else { 500 }
@@ -259,7 +260,7 @@ test "a job doesn't go if its labels can't be recorded" with scenarios {
 test "a job doesn't go if /proc can't be read" with scenarios {
   with_printer(() => {
     wait(1m)
-    Proc.is_broken = true
+    Proc.unreadable = each("boot_id", "stat")
     expect run_command("run 1 lp") == refusal(`"/proc": no such file or folder`)
   })
 }
