@@ -19,9 +19,11 @@ pub fn load(folder: Path) -> Line {
 }
 
 fn save(folder: Path, line: Line) {
-  claim if succeeds { io.save returned _ }
+  claim if succeeds {
+    last io.save(_, contents, true) returned _ and contents == json.encode(line).bytes
+  }
 
-  io.save("{folder}/line.json", json.encode(line) + "\n")
+  io.save("{folder}/line.json", json.encode(line))
 }
 
 // Sets the limit, and keeps the line if there's one that can be read.
