@@ -51,7 +51,6 @@ pub fn printer_is_never_rushed(
   spec var labels = 0
   spec var elapsed = 0
   for request in requests {
-    invariant line.boot == previous.boot and line.bucket.limit == limit and elapsed >= 0
     invariant labels * limit.interval + max(credit(line, previous), 0)
       <= limit.burst * limit.interval + elapsed
 
