@@ -58,6 +58,13 @@ fn stat_of(pid: Pid) -> Stat? {
 }
 
 pub fn now() -> Now {
+  // The boot is the kernel's, and the time is since that boot, so the date plays no part.
+  claim if succeeds {
+    last Proc.boot_id() returned :ok(result.boot)
+      and last Process.read_clock(:since_boot) returned nanos
+      and result.uptime == nanos / 1000
+  }
+
   boot = match Proc.boot_id() {
     :ok(id) => id
     :failed(e) => fail e

@@ -9,6 +9,15 @@ fn show(state: Str, name: [u8] = "lp", threads: Int = 1, started: Int = 8983) {
   Fs.files["/proc/77/stat"] = concat(["77 (", name, ") {state} {rest}"])
 }
 
+test "the boot is known by the id that the kernel draws at each one" {
+  id = each("3f2a9c1e-0b7d-4e55-9a10-6c2d8e4f7a01", "3f2a9c1e-0b7d-4e55-9a10-6c2d8e4f7a02")
+  Fs.files["/proc/sys/kernel/random/boot_id"] = "{id}\n".into_bytes()
+  Process.read_clock.answer_next(7_000_999)
+  expect now() == Now { boot: id, uptime: 7000 }
+}
+
+test "a boot id that can't be read isn't guessed" { expect now() fails io.Error { .. } }
+
 test "a process is alive whatever it's called" (name: List<u8>) {
   show(each("R", "S", "D"), concat([name, each("", ") Z 1 (", "\n")]))
   expect health_of(watched) == :alive

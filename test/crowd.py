@@ -68,6 +68,20 @@ def hold_printer():
     return queue(1, "cat", stdin=subprocess.PIPE)
 
 
+@contextlib.contextmanager
+def editing_line(folder):
+    """Gives the saved line as JSON, and writes it back."""
+    with open(f"{folder}/line.json") as file:
+        line = json.load(file)
+    yield line
+    with open(f"{folder}/line.json", "w") as file:
+        json.dump(line, file)
+
+
+def uptime_us():
+    return time.clock_gettime_ns(time.CLOCK_BOOTTIME) // 1000
+
+
 def test_pace_holds_through_kills():
     interval_ns, burst = 10_000_000, 8
     set_up("pace", "10ms", burst)
@@ -115,13 +129,26 @@ def test_reused_number_does_not_block():
     holder = hold_printer()
     holder.kill()
     holder.wait()
-    with open("reused/line.json") as file:
-        line = json.load(file)
-    job = line.get("running") or line["waiting"][0]
-    job["process"] = {"pid": 1, "started": job["process"]["started"] + 100}
-    with open("reused/line.json", "w") as file:
-        json.dump(line, file)
+    with editing_line("reused") as line:
+        job = line.get("running") or line["waiting"][0]
+        job["process"] = {"pid": 1, "started": job["process"]["started"] + 100}
     assert start(1, "true").wait(PATIENCE) == 0
+
+
+def test_restart_is_noticed():
+    before = uptime_us()
+    set_up("restart", "1ms", 5)
+    with editing_line("restart") as line, open("/proc/sys/kernel/random/boot_id") as boot_id:
+        assert line["boot"] == boot_id.read().strip()
+        assert before <= line["bucket"]["empty_at"] <= uptime_us()
+
+    # The holder stands for a process of this boot with the number and start time of an old job.
+    holder = hold_printer()
+    wait_until(lambda: "running" in status())
+    with editing_line("restart") as line:
+        line["boot"] = "00000000-0000-4000-8000-000000000000"
+    assert start(1, "true").wait(PATIENCE) == 0
+    assert holder.poll() is None
 
 
 def test_suspended_waiter_is_passed_over():
