@@ -58,6 +58,16 @@ pub fn Line.catch_up(edit self, now: Now, census: Census) {
 
 // A different limit empties the bucket, so that switching between two can't make labels.
 pub fn Line.set_limit(edit self, limit: Limit, now: Now) {
+  claim @boot == now.boot and @bucket.limit == limit
+  claim credit(self, now) == if limit == old @bucket.limit { credit(old self, now) } else { 0 }
+
+  // Nobody loses the printer or their place, unless the machine has restarted.
+  claim if old @boot == now.boot {
+    @running == old @running and @waiting == old @waiting
+  } else {
+    @running is none and @waiting.is_empty()
+  }
+
   @catch_up(now, Census {})
   if limit != @bucket.limit { @bucket = Bucket.empty(limit, now.uptime) }
 }

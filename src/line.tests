@@ -64,6 +64,20 @@ test "a different limit empties the bucket, and the same one changes nothing" {
   expect line.bucket.available(100) == 0
 }
 
+test "a different limit keeps the running job and the waiters" {
+  var line = Line.new(limit, at(0))
+  jobs = [job(1, 1), job(2, 1), job(3, 1)]
+  for newcomer in jobs { _ = line.ask(newcomer, at(100), Census {}) }
+  line.set_limit(Limit { interval: 1, burst: 50 }, at(100))
+  expect line.running == jobs[0] and line.waiting == [jobs[1], jobs[2]]
+}
+
+test "a different limit starts empty even if it's the first thing after a restart" {
+  var line = Line.new(limit, at(0))
+  line.set_limit(Limit { interval: 1, burst: 50 }, at(100, "second"))
+  expect line.ask(job(1, 50), at(100, "second"), Census {}) == :short_of_labels(50)
+}
+
 test "a suspended waiter is passed over, and has its place back when it wakes" {
   var line = Line.new(limit, at(0))
   (sleeper, second, third) = (job(1, 5), job(2, 1), job(3, 1))

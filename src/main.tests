@@ -202,6 +202,18 @@ test "a waiter follows a new limit" with scenarios {
   })
 }
 
+test "a new limit leaves the printer with its command, and the waiters in order" with scenarios {
+  with_printer(() => {
+    wait(1m)
+    start = uptime_ms()
+    jobs = [queue("1 lp 30"), queue("1 lp 10"), queue("1 lp 10")]
+    expect run_command("setup --interval 100ms --burst 9").exit_code == 0
+    latecomer = queue("1 lp")
+    expect seconds_let_go(jobs, start) == [0, 30, 40]
+    expect seconds_let_go([latecomer], start) == [50]
+  })
+}
+
 test "setting the date doesn't hurry or hold up a waiter" with scenarios {
   start = uptime_ms()
   with_printer(() => {
@@ -234,17 +246,31 @@ test "a killed command frees the printer, but its labels stay spent" with scenar
 
 // A scene begins just after a boot. The job in this file has the number and start time of a process
 // that's alive now.
+fn leave_file_from_earlier_boot() {
+  bucket = `{"limit":{"interval":1000000,"burst":5},"empty_at":` + each("0}", "999000000}")
+  job = `{"process":{"pid":7,"started":900},"labels":1,"program":"lp","joined":0}`
+  write_file(
+    "bench/line.json",
+    `{"boot":"boot-0","bucket":` + bucket + `,"running":` + job + `,"waiting":[` + job + "]}",
+  )
+  Proc.strangers.push(7)
+}
+
 test "a file from an earlier boot neither blocks the line nor gives labels" with scenarios {
   at_bench(() => {
-    bucket = `{"limit":{"interval":1000000,"burst":5},"empty_at":` + each("0}", "999000000}")
-    job = `{"process":{"pid":7,"started":900},"labels":1,"program":"lp","joined":0}`
-    write_file(
-      "bench/line.json",
-      `{"boot":"boot-0","bucket":` + bucket + `,"running":` + job + `,"waiting":[` + job + "]}",
-    )
-    Proc.strangers.push(7)
+    leave_file_from_earlier_boot()
     expect status() == idle_with(0)
     expect seconds_let_go([queue("3 lp"), queue("5 lp")], 0) == [3, 8]
+  })
+}
+
+test "a new limit after a restart fills from the setup, and not from the boot" with scenarios {
+  at_bench(() => {
+    leave_file_from_earlier_boot()
+    wait(1m)
+    start = uptime_ms()
+    expect run_command("setup --interval 2s --burst 5") == CommandResult {}
+    expect seconds_let_go([queue("3 lp")], start) == [6]
   })
 }
 
