@@ -1,6 +1,7 @@
 // label-pacer makes unrelated print commands share one speed limit.
 import cli
 import error
+import exec
 import io
 import settings
 import system
@@ -16,6 +17,10 @@ import ./turn
 claim before Launcher.replace(_, process) {
   last turn.wait_for_turn(_, job) returned _ and job.process == process
 }
+
+// The line is only changed by these two, whose claims say that they hold the lock.
+claim never uses store.save except [store.ask, store.set_up]
+claim never uses files except [files.read, io.make_folders, store.lock, store.save, exec.replace]
 
 // Makes print commands share one speed limit.
 data Options {

@@ -1,5 +1,6 @@
 // These tests run the real main on a simulated machine. /proc and the print command are our fakes.
 import io
+import sim
 import tasks
 import unix { Process }
 import server/scenarios {
@@ -123,12 +124,14 @@ test "whatever fails during setup, the limit is the old one or the new one" with
   })
 }
 
-// Starts a wrapper, and gives it a moment to join the line.
-fn queue(arguments: Str) -> HostProcess {
-  process = start_command("run {arguments}")
-  wait(10ms)
+fn start_and_wait(arguments: Str, time: Duration) -> HostProcess {
+  process = start_command(arguments)
+  wait(time)
   process
 }
+
+// Starts a wrapper, and gives it a moment to join the line.
+fn queue(arguments: Str) -> HostProcess { start_and_wait("run {arguments}", 10ms) }
 
 // Waits for the wrappers, and returns how many whole seconds after `start_ms` each was let go.
 fn seconds_let_go(processes: [HostProcess], start_ms: Int) -> List<Int> {
@@ -207,6 +210,7 @@ test "a new limit leaves the printer with its command, and the waiters in order"
     wait(1m)
     start = uptime_ms()
     jobs = [queue("1 lp 30"), queue("1 lp 10"), queue("1 lp 10")]
+    wait(1s)
     expect run_command("setup --interval 100ms --burst 9").exit_code == 0
     latecomer = queue("1 lp")
     expect seconds_let_go(jobs, start) == [0, 30, 40]
@@ -302,5 +306,29 @@ test "whatever fails among several callers, the pace holds and the line moves on
     // The bucket began empty, and each job took four seconds' worth.
     times = results.filter_map(result => result.stdout.trim().to_int()).sorted()
     for index, time in times { expect time - start >= 4000 * (index + 1) }
+  })
+}
+
+test "a setup and a job that overlap don't write over each other" with scenarios {
+  with_printer(() => {
+    wait(1m)
+    start = uptime_ms()
+    commands = ["setup --interval 1s --burst 5", "run 5 lp 30"]
+    first = each(0, 1)
+    operation = each(1..=40)
+
+    // One is held up before a file operation, while the other gets as far as it can.
+    (paused, other) = sim.pause_at_file_operation(
+      operation,
+      1s,
+      () => start_and_wait(commands[first], 2s),
+      _ => start_and_wait(commands[1 - first], 500ms),
+    )
+
+    if operation == 40 { expect other is none }  // So no operation was left out.
+    processes = [paused, other else start_and_wait(commands[1 - first], 2s)]
+    expect processes[first].wait_for_exit(1m) == 0
+    expect status().contains("running")
+    expect seconds_let_go([queue("5 lp")], start)[0] >= 30
   })
 }

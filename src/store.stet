@@ -18,25 +18,43 @@ pub fn load(folder: Path) -> Line {
   json.decode_saved<Line>(saved) catch _ { fail Unusable.damaged }
 }
 
-fn save(folder: Path, line: Line) {
+// A folder whose lock is held for as long as this value lasts. Saving needs one, so the lock can't
+// be left out or released too soon.
+type LockedFolder { folder: Path, lock: io.Lock }
+
+fn lock(folder: Path) -> LockedFolder {
+  claim if succeeds {
+    result.folder == folder and io.lock(shared: false) returned _
+  }
+
+  LockedFolder { folder, lock: io.lock("{folder}/") }
+}
+
+// The lock has been taken just once, so it wasn't released between a load and a save.
+spec fn is_locked_once(folder: Path) -> Bool { lock(folder) returned _ and lock.calls.size == 1 }
+
+fn save(locked: LockedFolder, line: Line) {
   claim if succeeds {
     last io.save(_, contents, true) returned _ and contents == json.encode(line).bytes
   }
 
-  io.save("{folder}/line.json", json.encode(line))
+  io.save("{locked.folder}/line.json", json.encode(line))
 }
 
 // Sets the limit, and keeps the line if there's one that can be read.
 pub fn set_up(folder: Path, limit: Limit) {
+  claim before load(from) { from == folder and is_locked_once(folder) }
+  claim before save(_, _) { is_locked_once(folder) }
+
   io.make_folders(folder)
-  _lock = io.lock("{folder}/")
+  locked = lock(folder)
   var line = load(folder) catch Unusable(problem) {
     if problem is :damaged { Log.line("label-pacer: replacing the damaged line.json") }
     Line.new(limit, machine.now())
   }
 
   line.set_limit(limit, machine.now())
-  save(folder, line)
+  save(locked, line)
 }
 
 // Asks whether the job may go. What the answer changed is on the disk before it's returned.
@@ -47,14 +65,15 @@ pub fn ask(folder: Path, job: Job) -> Answer {
       and written.running == job
   }
 
-  claim before load(_) { io.lock returned _ }
+  claim before load(from) { from == folder and is_locked_once(folder) }
+  claim before save(_, _) { is_locked_once(folder) }
   claim before machine.now() { load returned _ }
 
-  _lock = io.lock("{folder}/")
+  locked = lock(folder)
   saved = load(folder)
   census = machine.census(saved.jobs())
   var line = copy saved
   answer = line.ask(job, machine.now(), census)
-  if line != saved { save(folder, line) }
+  if line != saved { save(locked, line) }
   answer
 }

@@ -164,6 +164,18 @@ def test_suspended_waiter_is_passed_over():
     assert sleeper.wait(PATIENCE) == 0
 
 
+def test_setup_and_jobs_wait_for_the_lock():
+    set_up("locked", "1ms", 5)
+    with lock("locked"):
+        setup = subprocess.Popen([PROGRAM, "setup", "--interval", "1ms", "--burst", "9"])
+        started.append(setup)
+        job = start(1, "true")
+        time.sleep(0.5)
+        assert [setup.poll(), job.poll()] == [None, None]
+        assert status().endswith("of 5 labels available, and one more every 1ms\nnobody is in line\n")
+    assert [setup.wait(PATIENCE), job.wait(PATIENCE)] == [0, 0]
+
+
 def test_sleepers_leave_the_lock_free():
     set_up("asleep", "1h", 5)
     waiters = [queue(1, "true"), queue(1, "true")]
