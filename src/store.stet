@@ -9,9 +9,18 @@ import ./machine
 
 pub type Unusable = not_set_up | damaged
 
+fn file_in(folder: Path) -> Path { "{folder}/line.json" }
+
 // Needs no lock. Read the clock afterward, so that nothing in the file is later than that reading.
 pub fn load(folder: Path) -> Line {
-  saved = io.read("{folder}/line.json") catch io.Error { reason: :missing, .. } {
+  claim if succeeds {
+    last io.read(path, _) returned contents
+      and path == file_in(folder)
+      and last json.decode_saved<Line>(contents) returned decoded
+      and decoded == result
+  }
+
+  saved = io.read(file_in(folder)) catch io.Error { reason: :missing, .. } {
     fail Unusable.not_set_up
   }
 
@@ -35,16 +44,38 @@ spec fn is_locked_once(folder: Path) -> Bool { lock(folder) returned _ and lock.
 
 fn save(locked: LockedFolder, line: Line) {
   claim if succeeds {
-    last io.save(_, contents, true) returned _ and contents == json.encode(line).bytes
+    last io.save(path, contents, true) returned _
+      and path == file_in(locked.folder)
+      and contents == json.encode(line).bytes
   }
 
-  io.save("{locked.folder}/line.json", json.encode(line))
+  io.save(file_in(locked.folder), json.encode(line))
 }
 
 // Sets the limit, and keeps the line if there's one that can be read.
 pub fn set_up(folder: Path, limit: Limit) {
   claim before load(from) { from == folder and is_locked_once(folder) }
-  claim before save(_, _) { is_locked_once(folder) }
+  claim before save(into, _) { into.folder == folder and is_locked_once(folder) }
+
+  // The limit is set on the line that was loaded. Only if that's missing or damaged is it set on a
+  // new one, whose bucket is empty.
+  claim before machine.now() { load called }
+  claim before Line.set_limit(line, new_limit, now) {
+    new_limit == limit
+      and last machine.now() returned now_read
+      and now_read == now
+      and ((last load(_) returned loaded and loaded == line)
+        or (load failed Unusable(_)
+          and any machine.now() returned then { line == Line.new(limit, then) }))
+  }
+
+  // What's saved is the line as that left it.
+  claim Line.set_limit.calls.size <= 1
+  claim before save(_, written) {
+    any Line.set_limit(changed, _, _) returned _ { changed == written }
+  }
+
+  claim if succeeds { save returned _ }
 
   io.make_folders(folder)
   locked = lock(folder)
@@ -66,8 +97,34 @@ pub fn ask(folder: Path, job: Job) -> Answer {
   }
 
   claim before load(from) { from == folder and is_locked_once(folder) }
-  claim before save(_, _) { is_locked_once(folder) }
+  claim before save(into, _) { into.folder == folder and is_locked_once(folder) }
   claim before machine.now() { load returned _ }
+
+  // There's one decision. It's given the line that was loaded, this job, the clock's reading, and
+  // the census of that line's jobs.
+  claim Line.ask.calls.size <= 1
+  claim before Line.ask(line, asker, now, census) {
+    last load(_) returned loaded
+      and loaded == line
+      and asker == job
+      and last machine.now() returned reading
+      and reading == now
+      and last machine.census(jobs) returned found
+      and found == census
+      and jobs == line.jobs()
+  }
+
+  // Nothing is saved but the line as the decision left it, with the bucket that paid.
+  claim before save(_, written) {
+    any Line.ask(decided, _, _, _) returned _ { decided == written }
+  }
+
+  // The answer is the decision's, and any change is saved, so a waiter's place is too.
+  claim if succeeds {
+    any Line.ask(decided, _, _, _) returned answer {
+      answer == result and (save returned _ or load returned decided)
+    }
+  }
 
   locked = lock(folder)
   saved = load(folder)
