@@ -42,6 +42,9 @@ pub fn Line.new(limit: Limit, now: Now) -> Line {
 
 // Returns the running job, and then the waiting ones in order.
 pub fn Line.jobs(self) -> List<Job> {
+  // The census is taken of these, so a job that was left out would never be found dead.
+  claim every job: Job { result.has(job) == (@running == job or @waiting.has(job)) }
+
   if @running is some(job) { [job] + @waiting } else { @waiting }
 }
 

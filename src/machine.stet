@@ -49,6 +49,9 @@ fn parse_stat(contents: [u8]) -> Stat? {
 }
 
 fn stat_of(pid: Pid) -> Stat? {
+  // An error or an entry that makes no sense isn't taken for a death.
+  claim if succeeds { (result is none) == last Proc.stat(pid) returned :missing }
+
   match Proc.stat(pid) {
     :found(contents) => parse_stat(contents) else fail error.other("can't parse /proc/{pid}/stat")
     :missing => none
@@ -82,11 +85,32 @@ pub fn this_process() -> ProcessId {
 }
 
 pub fn health_of(process: ProcessId) -> Health {
+  // A process is gone if its number is free, or belongs to one that started at another time.
+  claim if succeeds {
+    last stat_of(process.pid) returned found
+      and result
+        == if found is some(stat) and stat.started == process.started { stat.health } else { :gone }
+  }
+
   stat = stat_of(process.pid) else return :gone
   if stat.started == process.started { stat.health } else { :gone }
 }
 
 pub fn census(jobs: [Job]) -> Census {
+  // Nobody is taken for dead or suspended who wasn't found so, and no job is overlooked.
+  claim if succeeds {
+    every process in result.gone { health_of(process) returned :gone }
+      and every process in result.suspended { health_of(process) returned :suspended }
+  }
+
+  claim if succeeds {
+    every job in jobs {
+      result.gone.has(job.process)
+        or result.suspended.has(job.process)
+        or health_of(job.process) returned :alive
+    }
+  }
+
   var found = Census {}
   for job in jobs {
     match health_of(job.process) {

@@ -47,6 +47,18 @@ test "a read that fails as the process ends is tried again" {
   expect health_of(watched) == :gone
 }
 
+test "a process that /proc hides counts as gone" {
+  show("S")
+  for _ in 0..2 { Fs.read.answer_next(:failed(:denied)) }
+  expect health_of(watched) == :gone
+}
+
+test "a process isn't taken for dead because its entry can't be read" {
+  show("S")
+  for _ in 0..2 { Fs.read.answer_next(:failed(:other)) }
+  expect health_of(watched) fails io.Error { .. }
+}
+
 test "a process isn't taken for dead because its entry can't be understood" {
   Fs.files["/proc/77/stat"] = "77 (lp) S 1"
   expect health_of(watched) fails error.Error { .. }

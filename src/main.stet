@@ -18,6 +18,8 @@ claim before Launcher.replace(_, process) {
   last turn.wait_for_turn(_, job) returned _ and job.process == process
 }
 
+claim never uses programs except [Launcher.replace, exec.check_exists]
+
 // The line is only changed by these two, whose claims say that they hold the lock.
 claim never uses store.save except [store.ask, store.set_up]
 claim never uses files except [files.read, io.make_folders, store.lock, store.save, exec.replace]
@@ -62,6 +64,11 @@ fn cannot_run(program: Str, reason: system.FsError) -> u8 {
 
 // Doesn't return if the command starts.
 fn run(folder: Path, labels: Labels, rest: [Text]) -> u8 {
+  // The job is this very process, and asks this printer for all the labels that it was told of.
+  claim before turn.wait_for_turn(printer, job) {
+    printer == folder and job.labels == labels and last machine.this_process() returned job.process
+  }
+
   words = Words.of(copy if rest.first() == "--" { rest[1..] } else { rest })
     else return complain(pacer_failed, "a command has to follow the number of labels")
   program = words[0]

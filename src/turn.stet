@@ -31,7 +31,7 @@ fn watch(process: ProcessId, time: Duration) {
 
 // Returns once the job's labels are paid for, and the file shows it as the running one.
 pub fn wait_for_turn(folder: Path, job: Job) {
-  claim if succeeds { last store.ask(_, job) returned :go }
+  claim if succeeds { last store.ask(folder, job) returned :go }
 
   loop {
     match store.ask(folder, job) {
