@@ -32,6 +32,11 @@ spec fn keeps_order(earlier: [Job], later: [Job], job: Job, answer: Answer) -> B
   }
 }
 
+// How long the machine is known to have been up between two readings of the clock.
+spec fn time_up_between(earlier: Now, later: Now) -> Int {
+  if later.boot == earlier.boot { max(later.uptime - earlier.uptime, 0) } else { later.uptime }
+}
+
 // One caller's question, with whatever the clock and /proc said at the time.
 pub data Request { job: Job, now: Now, census: Census }
 
@@ -55,16 +60,83 @@ pub fn printer_is_never_rushed(
       <= limit.burst * limit.interval + elapsed
 
     now = request.now
-    spec elapsed += if now.boot == previous.boot {
-      max(now.uptime - previous.uptime, 0)
-    } else {
-      now.uptime
-    }
-
+    spec elapsed += time_up_between(previous, now)
     answer = line.ask(request.job, now, request.census)
     spec labels += if answer is :go { request.job.labels } else { 0 }
     previous = now
   }
 
   proof_only(labels <= limit.burst + elapsed / limit.interval)
+}
+
+// Something that a caller does to the line.
+pub data Step { now: Now, action: Action }
+pub type Action = ask(Job, Census) | set_limit(Limit)
+
+// As above, but the limit may be changed at any point. Each label takes the interval that's in
+// force when it's let go, and together they take no longer than the first burst and the time that
+// has passed. So no series of setups and restarts makes labels.
+pub fn setups_make_no_labels(take line: Line, start: Now, steps: [Step]) -> ProofOnly<Bool> {
+  require line.boot == start.boot
+  claim result
+
+  spec first_burst = line.bucket.limit.burst * line.bucket.limit.interval
+  spec var previous = start
+  spec var printing = 0
+  spec var elapsed = 0
+  for step in steps {
+    invariant line.boot == previous.boot
+    invariant printing + max(credit(line, previous), 0) <= first_burst + elapsed
+
+    spec elapsed += time_up_between(previous, step.now)
+    spec previous = step.now
+    match step.action {
+      :ask(job, census) => {
+        answer = line.ask(job, step.now, census)
+        spec printing += if answer is :go { cost(line, job) } else { 0 }
+      }
+      :set_limit(limit) => line.set_limit(limit, step.now)
+    }
+  }
+
+  proof_only(printing <= first_burst + elapsed)
+}
+
+// Takes a waiter who stays alive and awake, and any steps in the same boot. Until that waiter's own
+// request is let go, the only jobs that go are those that were ahead of it at the start. So however
+// many jobs come later, a big batch never has more to wait for than it had when it joined.
+pub fn nobody_jumps_the_queue(take line: Line, place: Size, steps: [Step]) -> ProofOnly<Bool> {
+  require place < line.waiting.size
+  require every step in steps { step.now.boot == line.boot }
+  claim result
+
+  waiter = copy line.waiting[place].process
+  ahead = line.waiting[..place].map(job => job.process)
+  for step in steps {
+    invariant line.boot == (old line).boot
+    invariant is_only_behind(line.waiting, waiter, ahead)
+
+    match step.action {
+      :ask(job, census) => {
+        if census.gone.has(waiter) or census.suspended.has(waiter) { break }
+        if line.ask(job, step.now, census) is :go {
+          if job.process == waiter { break }
+          if not ahead.has(job.process) { return proof_only(false) }
+        }
+      }
+      :set_limit(limit) => line.set_limit(limit, step.now)
+    }
+  }
+
+  proof_only(true)
+}
+
+spec fn is_only_behind(waiting: [Job], waiter: ProcessId, ahead: [ProcessId]) -> Bool {
+  waiting.find_where(job => job.process == waiter) is some(place)
+    and every job in waiting[..place] { ahead.has(job.process) }
+}
+
+// The next wrapper reads the very line that was saved.
+pub proof fn saved_line_reads_back(line: Line) {
+  claim json.decode_saved<Line>(json.encode(line).bytes) == line
 }
