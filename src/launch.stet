@@ -8,11 +8,15 @@ pub type Words = List<Text> where it.size > 0
 
 fn mark(process: ProcessId) -> Text { "{process.pid}:{process.started}" }
 
+// The marks of all the jobs that this wrapper is inside, on any printer, outermost first.
+fn inherited_marks() -> List<Text> {
+  inherited = Env.get("LABEL_PACER_JOB") else return []
+  "{inherited}".words().map(word => Text(word))
+}
+
 // Returns true if this wrapper was started by the command that runs in `process`, however
 // indirectly.
-pub fn is_part_of(process: ProcessId) -> Bool {
-  Env.get("LABEL_PACER_JOB") is some(inherited) and "{inherited}" == mark(process)
-}
+pub fn is_part_of(process: ProcessId) -> Bool { inherited_marks().has(mark(process)) }
 
 pub port Launcher {
   // Says why the command couldn't be started, if that can be told without trying.
@@ -33,9 +37,10 @@ ThisProcess is Launcher {
   }
 
   fn replace(self, words: Words, process: ProcessId) -> Launcher.replace {
+    marks = inherited_marks() + [mark(process)]
     options = exec.Start {
       passes_inherited_fds: true,
-      env: [exec.Variable { name: "LABEL_PACER_JOB", value: mark(process) }],
+      env: [exec.Variable { name: "LABEL_PACER_JOB", value: marks.join(" ") }],
     }
 
     reason = exec.replace(exec.any_program(words[0], words[1..]), options)

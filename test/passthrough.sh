@@ -63,3 +63,12 @@ expect_exit 125 timeout 60 "$PROGRAM" run 1 "$PROGRAM" run 1 touch ran
 [ ! -e ran ]
 "$PROGRAM" --dir other setup --interval 1ms --burst 1
 expect_exit 0 timeout 60 "$PROGRAM" run 1 "$PROGRAM" --dir other run 1 true
+
+# It's still refused with a job on another printer in between, and both lines are free afterward.
+# Each shell here waits for its command, so that the jobs are different processes.
+echo '"$@"; exit $?' > fork
+expect_exit 125 timeout 60 "$PROGRAM" run 1 sh fork \
+  "$PROGRAM" --dir other run 1 sh fork "$PROGRAM" run 1 touch ran
+grep -q 'inside a job that has the printer' err
+[ ! -e ran ]
+expect_exit 0 timeout 60 "$PROGRAM" run 1 sh fork "$PROGRAM" --dir other run 1 true
