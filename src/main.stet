@@ -62,6 +62,15 @@ fn cannot_run(program: Str, reason: system.FsError) -> u8 {
   complain(if reason is :missing { 127 } else { 126 }, "can't run {program}: {reason}")
 }
 
+// The file goes on showing a job as running until somebody asks, even after a restart.
+fn is_inside_running_job(folder: Path) -> Bool {
+  line = store.load(folder)
+  outer = line.running else return false
+  line.boot == machine.now().boot
+    and machine.health_of(outer.process) is not :gone
+    and launch.is_part_of(outer.process)
+}
+
 // Doesn't return if the command starts.
 fn run(folder: Path, labels: Labels, rest: [Text]) -> u8 {
   // The job is this very process, and asks this printer for all the labels that it was told of.
@@ -82,7 +91,7 @@ fn run(folder: Path, labels: Labels, rest: [Text]) -> u8 {
   }
 
   // That job can't end until we do, so waiting for it would block the line for good.
-  if store.load(folder).running is some(outer) and launch.is_part_of(outer.process) {
+  if is_inside_running_job(folder) {
     return complain(
       pacer_failed,
       "this is inside a job that has the printer, and can't wait for it",

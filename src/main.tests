@@ -248,6 +248,20 @@ test "a killed command frees the printer, but its labels stay spent" with scenar
   })
 }
 
+test "a wrapper inside a job is refused for just as long as that job runs" with scenarios {
+  with_printer(() => {
+    wait(1m)
+    outer = queue("1 lp 30")
+    wait(1s)
+    expect run_command("LABEL_PACER_JOB=4000001:500 run 1 lp")
+      == refusal("this is inside a job that has the printer, and can't wait for it")
+
+    // Nobody has asked since it ended, so the file still shows it as running.
+    expect outer.wait_for_exit(1m) == 0
+    expect run_command("LABEL_PACER_JOB=4000001:500 run 1 lp").exit_code == 0
+  })
+}
+
 // A scene begins just after a boot. The job in this file has the number and start time of a process
 // that's alive now.
 fn leave_file_from_earlier_boot() {
@@ -265,6 +279,13 @@ test "a file from an earlier boot neither blocks the line nor gives labels" with
     leave_file_from_earlier_boot()
     expect status() == idle_with(0)
     expect seconds_let_go([queue("3 lp"), queue("5 lp")], 0) == [3, 8]
+  })
+}
+
+test "a job from an earlier boot isn't taken for the one that a wrapper is inside" with scenarios {
+  at_bench(() => {
+    leave_file_from_earlier_boot()
+    expect run_command("LABEL_PACER_JOB=7:900 run 1 lp").exit_code == 0
   })
 }
 

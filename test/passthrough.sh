@@ -72,3 +72,9 @@ expect_exit 125 timeout 60 "$PROGRAM" run 1 sh fork \
 grep -q 'inside a job that has the printer' err
 [ ! -e ran ]
 expect_exit 0 timeout 60 "$PROGRAM" run 1 sh fork "$PROGRAM" --dir other run 1 true
+
+# What a job leaves in the background may print once that job has ended.
+mkfifo ended code
+"$PROGRAM" run 1 sh -c '(read _ < ended; timeout 60 "$PROGRAM" run 1 true; echo $? > code) &'
+echo > ended
+[ "$(cat code)" = 0 ]
