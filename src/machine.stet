@@ -32,12 +32,13 @@ fn read_stat(pid: Pid) -> List<u8> { io.read("/proc/{pid}/stat") }
 
 pub type Health = alive | suspended | gone
 
-data Stat { health: Health, started: Int }
+data Stat { health: Health, parent: Pid?, started: Int }
 
 // Reads "PID (NAME) STATE PARENT …", as in proc(5). A name may have any bytes in it, even ") ".
 fn parse_stat(contents: [u8]) -> Stat? {
   fields = (try contents.cut_last(')').1).words().list()
   state = try fields.get(0)
+  parent = Pid.of(try fields.get(1)?.to_int())  // The first process has 0 here.
   threads = try fields.get(17)?.to_int()
   started = try fields.get(19)?.to_int()
 
@@ -45,7 +46,7 @@ fn parse_stat(contents: [u8]) -> Stat? {
   // other threads outlive its first.
   has_ended = (state == "Z" or state == "X") and threads <= 1
   health: Health = if has_ended { :gone } else if state == "T" { :suspended } else { :alive }
-  Stat { health, started }
+  Stat { health, parent, started }
 }
 
 fn stat_of(pid: Pid) -> Stat? {
@@ -82,6 +83,16 @@ pub fn this_process() -> ProcessId {
   pid = Process.pid()
   stat = stat_of(pid) else fail error.other("/proc doesn't show this process")
   ProcessId { pid, started: stat.started }
+}
+
+// Returns true if `ancestor` is the process with this number, or its parent, and so on up.
+pub fn descends_from(pid: Pid, ancestor: ProcessId) -> Bool {
+  var current = pid
+  loop {
+    stat = stat_of(current) else return false
+    if current == ancestor.pid { return stat.started == ancestor.started }
+    current = stat.parent else return false
+  }
 }
 
 pub fn health_of(process: ProcessId) -> Health {

@@ -63,3 +63,19 @@ test "a process isn't taken for dead because its entry can't be understood" {
   Fs.files["/proc/77/stat"] = "77 (lp) S 1"
   expect health_of(watched) fails error.Error { .. }
 }
+
+fn show_child(pid: Pid, parent: Int) {
+  rest = "1 1 0 -1 0 0 0 0 0 0 0 0 0 20 0 1 0 9000 0 0\n"
+  Fs.files["/proc/{pid}/stat"] = "{pid} (sh) S {parent} {rest}".into_bytes()
+}
+
+test "a process descends from itself and those above it, and from no others" {
+  show("S")
+  show_child(78, parent: 77)
+  show_child(79, parent: 78)
+  show_child(80, parent: each(0, 1, 81))
+  show_child(1, parent: 0)
+  expect descends_from(each(77, 78, 79), watched)
+  expect not descends_from(80, watched)
+  expect not descends_from(79, ProcessId { ..watched, started: 5 })
+}

@@ -7,7 +7,7 @@ import settings
 import system
 import ./bucket { Interval, Labels, Limit }
 import ./launch { Launcher, Words }
-import ./line { Job }
+import ./line { Job, Pid }
 import ./machine
 import ./report
 import ./store
@@ -62,13 +62,15 @@ fn cannot_run(program: Str, reason: system.FsError) -> u8 {
   complain(if reason is :missing { 127 } else { 126 }, "can't run {program}: {reason}")
 }
 
-// The file goes on showing a job as running until somebody asks, even after a restart.
-fn is_inside_running_job(folder: Path) -> Bool {
+fn is_inside_running_job(folder: Path, pid: Pid) -> Bool {
   line = store.load(folder)
   outer = line.running else return false
-  line.boot == machine.now().boot
-    and machine.health_of(outer.process) is not :gone
-    and launch.is_part_of(outer.process)
+
+  // The file goes on showing a job as running until somebody asks, even after a restart.
+  if line.boot != machine.now().boot or machine.health_of(outer.process) is :gone { return false }
+
+  // sudo and `env -i` drop the job's variable, and a process whose parent ends gets a new one.
+  launch.is_part_of(outer.process) or machine.descends_from(pid, outer.process)
 }
 
 // Doesn't return if the command starts.
@@ -90,15 +92,16 @@ fn run(folder: Path, labels: Labels, rest: [Text]) -> u8 {
       return complain(pacer_failed, "couldn't look for {program}")
   }
 
-  // That job can't end until we do, so waiting for it would block the line for good.
-  if is_inside_running_job(folder) {
+  job = Job { process: machine.this_process(), labels, program, joined: machine.now().uptime }
+
+  // A job that we're inside can't end until we do, so waiting for it would block the line for good.
+  if is_inside_running_job(folder, job.process.pid) {
     return complain(
       pacer_failed,
       "this is inside a job that has the printer, and can't wait for it",
     )
   }
 
-  job = Job { process: machine.this_process(), labels, program, joined: machine.now().uptime }
   turn.wait_for_turn(folder, job)
   match Launcher.replace(words, job.process) {
     :failed(reason) => cannot_run(program, reason)

@@ -24,7 +24,7 @@ FakeProc is Proc {
     is_stranger = @strangers.has(pid)
     if not is_stranger and not Process.is_alive(pid) { return :missing }
     started = if is_stranger { 900 } else { 500 }
-    :found("{pid} (lp) S 1 1 1 0 -1 0 0 0 0 0 0 0 0 0 20 0 1 0 {started} 0 0\n".into_bytes())
+    :found("{pid} (lp) S 0 1 1 0 -1 0 0 0 0 0 0 0 0 0 20 0 1 0 {started} 0 0\n".into_bytes())
   }
 }
 

@@ -73,6 +73,18 @@ grep -q 'inside a job that has the printer' err
 [ ! -e ran ]
 expect_exit 0 timeout 60 "$PROGRAM" run 1 sh fork "$PROGRAM" --dir other run 1 true
 
+# It's refused if the variables were dropped, as by sudo, or if it's an orphan whose output the job
+# is waiting for.
+expect_exit 125 timeout 60 "$PROGRAM" run 1 env -i "$PROGRAM" --dir bench run 1 touch ran
+expect_exit 125 timeout 60 "$PROGRAM" run 1 sh fork env -i "$PROGRAM" --dir bench run 1 touch ran
+mkfifo orphaned
+echo '(read _ < orphaned; "$@"; echo $?) &' > detach
+echo '{ sh detach "$@"; echo > orphaned; } | cat' > orphan
+expect_exit 0 timeout 60 "$PROGRAM" run 1 sh orphan \
+  "$PROGRAM" --dir other run 1 sh fork "$PROGRAM" run 1 touch ran
+[ "$(cat out)" = 125 ]
+[ ! -e ran ]
+
 # What a job leaves in the background may print once that job has ended.
 mkfifo ended code
 "$PROGRAM" run 1 sh -c '(read _ < ended; timeout 60 "$PROGRAM" run 1 true; echo $? > code) &'
