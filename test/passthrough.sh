@@ -35,6 +35,19 @@ printf '[%s]' "$@" | cmp - out
 expect_exit 0 env TRAY=2 "$PROGRAM" run 1 sh -c 'echo $TRAY >&2; echo three >&3' 3> extra
 [ "$(cat err extra)" = "$(printf '2\nthree')" ]
 
+# The rest of what a command inherits. It gets no descriptor of the wrapper's, such as the lock's.
+cat > inherited <<'END'
+pwd; umask; ulimit -a; ls /proc/self/fd
+grep -E '^(SigBlk|SigIgn|NoNewPrivs)' /proc/self/status
+env | grep -av -e ^STET_ -e ^LABEL_PACER_JOB= -e ^_= | sort
+END
+for change in : 'trap "" HUP INT PIPE; umask 027; ulimit -Sn 100; export ODD="$3" EMPTY='; do
+  (eval "$change"; expect_exit 0 sh inherited)
+  mv out direct
+  (eval "$change"; expect_exit 0 "$PROGRAM" run 1 sh inherited)
+  diff direct out
+done
+
 # Exit codes, and death by a signal.
 expect_exit 42 "$PROGRAM" run 1 sh -c 'exit 42'
 expect_exit 143 "$PROGRAM" run 1 sh -c 'kill -TERM $$'
