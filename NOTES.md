@@ -3,6 +3,7 @@
 ## Open questions
 - **Is it right to refuse a batch that's larger than the bucket?** SPEC.md leaves that to the builder. The wrapper can't split somebody else's command, and letting the batch through whole would rush the printer, so it's refused at once, and the caller has to split it.
 - **Should labels be counted when a command starts, or when it ends?** SPEC.md limits "the decision to let a job go", so they're counted at the start. A command that holds its labels back for a long time can therefore send them just ahead of the next job's.
+- **Should a job be allowed to wait for a second printer?** It is today. But if a job on A wraps one on B while another on B wraps one on A, each waits for the other, and both lines stand still until one is killed. Refusing every nested wrapper would prevent that, and would also stop scripts that work now.
 
 ## Rules that must always hold
 1. **The printer is never rushed.** In any stretch of time, all callers together are let go with no more than the burst, plus one label for each interval that has passed.
@@ -21,6 +22,6 @@
 - A suspended waiter (Ctrl-Z) keeps its place, but others go past it until it's resumed. A suspended command keeps the printer. A wrapper that's suspended in the instant that it holds the lock holds everybody up until it's resumed or killed.
 - A command gets the variable `LABEL_PACER_JOB`, which lists its job and those that it's inside. Variables that begin with `STET_` aren't passed on, and if the caller ignores SIGXFSZ, the command doesn't.
 - A wrapper inside a running job on the same printer is refused, where it would wait for itself, even with jobs on other printers in between. It's inside if its `LABEL_PACER_JOB` lists that job, or if it descends from that job's process.
-- If line.json is missing or damaged, jobs are refused until `setup` is run again.
+- If line.json is missing or damaged, jobs are refused until `setup` is run again. That starts a new line, which doesn't know of a command that's still running.
 - A process that /proc hides counts as dead. The pace still holds then, but the order doesn't, and commands may overlap.
 - `status` shows a job's program and not its arguments, which may hold a customer's address. AGE is the time since it joined the line.

@@ -36,13 +36,20 @@ The folder's line.json holds the limit, the bucket, the line and the kernel's bo
 ## What's proved, and what's tested
 Proved of the decision, given what the clock and /proc say (src/line.stet and src/promises.stet):
 - Under one limit, any run of requests, with any restarts among them, gets no more than the burst plus one label for each interval that the machine was up.
+- Changing the limit makes no labels. A different one starts with an empty bucket, even straight after a restart. Over any run of setups and requests, the labels, each at the interval then in force, take no longer than the first burst plus the time that the machine was up.
 - A job goes exactly when no command is still running, everybody ahead of it is dead or suspended, and the bucket has its labels.
-- Live waiters keep their order, and a newcomer goes behind them. Only a job that goes takes labels, so those behind a big batch can't take what it's waiting for, unless it's suspended.
+- Live waiters keep their order, and a newcomer goes behind them. A change of limit keeps the running job and the waiters. While a waiter is alive and awake, only those ahead of it can go, and only a job that goes takes labels, so later ones can't take what a big batch is waiting for.
 
-Proved of the program: no command is started until the decision has let its job go, and a line that shows it as running has been saved.
+Proved of the program around it (src/store.stet, src/machine.stet, src/turn.stet and src/main.stet):
+- No command is started until the decision has let its job go, and a line that shows it as running has been saved.
+- The decision is given the line that was loaded, a reading of the time since the boot that was taken after the load, and a census of all that line's jobs. A job counts as dead only if its entry in /proc was reported missing, or was read as having ended or as having another start time.
+- What's saved is just the line that the decision left, with the bucket that paid, and an answer isn't given until any change is saved. `setup` likewise saves the loaded line with the limit set on it, and starts a new one only if the file is missing or damaged. A line that's been written as JSON reads back the same.
+- Only those two save the file, and each holds one exclusive lock from before its load until after its save.
 
-Only tested:
-- On a simulated machine: that the lock keeps callers apart, and that waiters wake up; kills, power cuts and disk failures during a save; changes of the date and of the limit; and a file from an earlier boot.
-- With the built program: reading /proc, including zombies, suspended waiters and a reused process number; 200 callers at once, with some killed; and passing on arguments, input and exit status.
+These proofs say what happens if a call succeeds, and not that it does, or that a wait ends. They stop at the calls to the system, and take Stet's own claims about locks, saves and JSON as given. So the rest is only tested:
+- On a simulated machine: that the lock keeps callers apart, `setup` among them; that waiters wake up and get their turn; kills, power cuts and disk failures during a save; changes of the date; a file from an earlier boot; reading the command line; parsing /proc; and what `status` prints.
+- With the built program: that the boot id and the clock are the kernel's; zombies, suspended waiters and a reused process number; 200 callers at once, with some killed; refusing a wrapper that's inside a running job; and passing on arguments, input, variables, signal settings and exit status.
+
+Checked at run time: the ranges of the numbers on the command line and in line.json, and any arithmetic or index that the compiler couldn't prove safe.
 
 A real reboot, and callers under different user accounts, haven't been tried.
