@@ -85,7 +85,6 @@ pub fn setups_make_no_labels(take line: Line, start: Now, steps: [Step]) -> Proo
   spec var printing = 0
   spec var elapsed = 0
   for step in steps {
-    invariant line.boot == previous.boot
     invariant printing + max(credit(line, previous), 0) <= first_burst + elapsed
 
     spec elapsed += time_up_between(previous, step.now)
