@@ -205,6 +205,17 @@ test "a waiter follows a new limit" with scenarios {
   })
 }
 
+test "a waiter behind a long command soon hears that its batch no longer fits" with scenarios {
+  with_printer(() => {
+    wait(1m)
+    (_, small, big) = (queue("1 lp 999"), queue("1 lp"), queue("5 lp"))
+    wait(1s)
+    expect run_command("setup --interval 1s --burst 3").exit_code == 0
+    expect big.wait_for_exit(5s) == 125
+    expect small.exit_code() is none
+  })
+}
+
 test "a new limit leaves the printer with its command, and the waiters in order" with scenarios {
   with_printer(() => {
     wait(1m)
