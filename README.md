@@ -42,8 +42,8 @@ Proved of the decision, given what the clock and /proc say (src/line.stet and sr
 
 Proved of the program around it (src/store.stet, src/machine.stet, src/turn.stet and src/main.stet):
 - No command is started until the decision has let its job go, and a line that shows it as running has been saved.
-- The decision is given the line that was loaded, a reading of the time since the boot that was taken after the load, and a census of all that line's jobs. A job counts as dead only if its entry in /proc was reported missing, or was read as having ended or as having another start time.
-- What's saved is just the line that the decision left, with the bucket that paid, and an answer isn't given until any change is saved. `setup` likewise saves the loaded line with the limit set on it, and starts a new one only if the file is missing or damaged. A line that's been written as JSON reads back the same.
+- The decision is given the line that was loaded, a reading of the time since the boot that was taken after the load, and a census of all that line's jobs. The census counts a job as dead only if its entry in /proc was reported missing, or was read as having ended or as having another start time.
+- What's saved is just the line that the decision left, with the bucket that paid, and an answer isn't given until any change is saved. `setup` likewise saves the loaded line with the limit set on it, and starts a new one, with an empty bucket, only if the file is missing or damaged. A line that's been written as JSON reads back the same.
 - Only those two save the file, and each holds one exclusive lock from before its load until after its save.
 
 These proofs say what happens if a call succeeds, and not that it does, or that a wait ends. They stop at the calls to the system, and take Stet's own claims about locks, saves and JSON as given. So the rest is only tested:

@@ -37,6 +37,8 @@ pub Line is Equal
 
 // The bucket starts empty, because nothing says what was printed a moment ago.
 pub fn Line.new(limit: Limit, now: Now) -> Line {
+  claim result.boot == now.boot and result.bucket.limit == limit and credit(result, now) == 0
+
   Line { boot: now.boot, bucket: Bucket.empty(limit, now.uptime), running: none, waiting: [] }
 }
 

@@ -20,6 +20,11 @@ pub fn load(folder: Path) -> Line {
       and decoded == result
   }
 
+  // Setup replaces an unusable file, so a passing error mustn't be taken for one.
+  claim if fails Unusable(_) {
+    io.read failed io.Error { reason: :missing, .. } or json.decode_saved<Line> failed _
+  }
+
   saved = io.read(file_in(folder)) catch io.Error { reason: :missing, .. } {
     fail Unusable.not_set_up
   }
@@ -33,7 +38,7 @@ type LockedFolder { folder: Path, lock: io.Lock }
 
 fn lock(folder: Path) -> LockedFolder {
   claim if succeeds {
-    result.folder == folder and io.lock(shared: false) returned _
+    result.folder == folder and io.lock(shared: false) returned _ and io.lock.calls.size == 1
   }
 
   LockedFolder { folder, lock: io.lock("{folder}/") }
