@@ -103,3 +103,13 @@ mkfifo ended code
 "$PROGRAM" run 1 sh -c '(read _ < ended; timeout 60 "$PROGRAM" run 1 true; echo $? > code) &'
 echo > ended
 [ "$(cat code)" = 0 ]
+
+# A script may start one print in the background, and then become the wrapper for another. The first
+# isn't inside the second's job, so it waits its turn.
+mkfifo begun
+cat > two_prints <<'END'
+(read _ < begun; timeout 60 "$PROGRAM" run 1 true; echo $? > code) &
+exec "$PROGRAM" run 1 sh -c 'echo > begun; sleep 1'
+END
+sh two_prints
+[ "$(cat code)" = 0 ]
