@@ -2,11 +2,12 @@
 // signals, its exit status is ours, and /proc shows the job as alive for just as long as it runs.
 import exec
 import system
-import ./line { ProcessId }
+import ./line { Job }
 
 pub type Words = List<Text> where it.size > 0
 
-fn mark(process: ProcessId) -> Text { "{process.pid}:{process.started}" }
+// One process may be several jobs, on different printers, so the time tells them apart.
+pub fn mark(job: Job) -> Text { "{job.process.pid}:{job.process.started}:{job.joined}" }
 
 // The marks of all the jobs that this wrapper is inside, on any printer, outermost first.
 fn inherited_marks() -> List<Text> {
@@ -14,16 +15,15 @@ fn inherited_marks() -> List<Text> {
   "{inherited}".words().map(word => Text(word))
 }
 
-// Returns true if this wrapper was started by the command that runs in `process`, however
-// indirectly.
-pub fn is_part_of(process: ProcessId) -> Bool { inherited_marks().has(mark(process)) }
+// Returns true if this wrapper was started by the job's command, however indirectly.
+pub fn is_part_of(job: Job) -> Bool { inherited_marks().has(mark(job)) }
 
 pub port Launcher {
   // Says why the command couldn't be started, if that can be told without trying.
   check(words: Words) within forever -> found | failed(system.FsError)
 
   // Only returns if the command couldn't be started.
-  replace(words: Words, process: ProcessId) within forever -> failed(system.FsError)
+  replace(words: Words, job: Job) within forever -> failed(system.FsError)
 }
 
 default Launcher = ThisProcess {}
@@ -36,8 +36,8 @@ ThisProcess is Launcher {
     :found
   }
 
-  fn replace(self, words: Words, process: ProcessId) -> Launcher.replace {
-    marks = inherited_marks() + [mark(process)]
+  fn replace(self, words: Words, job: Job) -> Launcher.replace {
+    marks = inherited_marks() + [mark(job)]
     options = exec.Start {
       passes_inherited_fds: true,
       env: [exec.Variable { name: "LABEL_PACER_JOB", value: marks.join(" ") }],

@@ -85,12 +85,21 @@ pub fn this_process() -> ProcessId {
   ProcessId { pid, started: stat.started }
 }
 
-// Returns true if `ancestor` is the process with this number, or its parent, and so on up.
-pub fn descends_from(pid: Pid, ancestor: ProcessId) -> Bool {
+// /proc gives start times in ticks since the boot, of this many microseconds each.
+const tick = 10_000
+
+// The uptime from which /proc shows a new process as younger than the job. The job's command
+// mustn't start sooner, or `descends_from` would miss its first children.
+pub fn tick_after_joining(job: Job) -> Int { (job.joined / tick + 1) * tick }
+
+// Returns true if the process with this number is the job's, or was started by the job's command,
+// however indirectly. The children of a script that later became the wrapper don't count.
+pub fn descends_from(pid: Pid, job: Job) -> Bool {
   var current = pid
   loop {
     stat = stat_of(current) else return false
-    if current == ancestor.pid { return stat.started == ancestor.started }
+    if current == job.process.pid { return stat.started == job.process.started }
+    if stat.started <= job.joined / tick { return false }
     current = stat.parent else return false
   }
 }

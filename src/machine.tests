@@ -64,10 +64,13 @@ test "a process isn't taken for dead because its entry can't be understood" {
   expect health_of(watched) fails error.Error { .. }
 }
 
-fn show_child(pid: Pid, parent: Int) {
-  rest = "1 1 0 -1 0 0 0 0 0 0 0 0 0 20 0 1 0 9000 0 0\n"
+fn show_child(pid: Pid, parent: Int, started: Int = 9000) {
+  rest = "1 1 0 -1 0 0 0 0 0 0 0 0 0 20 0 1 0 {started} 0 0\n"
   Fs.files["/proc/{pid}/stat"] = "{pid} (sh) S {parent} {rest}".into_bytes()
 }
+
+// It joined in tick 8999.
+const watched_job = Job { process: watched, labels: 1, program: "lp", joined: 89_995_000 }
 
 test "a process descends from itself and those above it, and from no others" {
   show("S")
@@ -75,7 +78,15 @@ test "a process descends from itself and those above it, and from no others" {
   show_child(79, parent: 78)
   show_child(80, parent: each(0, 1, 81))
   show_child(1, parent: 0)
-  expect descends_from(each(77, 78, 79), watched)
-  expect not descends_from(80, watched)
-  expect not descends_from(79, ProcessId { ..watched, started: 5 })
+  expect descends_from(each(77, 78, 79), watched_job)
+  expect not descends_from(80, watched_job)
+  expect not descends_from(79, Job { ..watched_job, process: ProcessId { ..watched, started: 5 } })
+}
+
+test "a child from before the job isn't the job's, and nor is what that child starts later" {
+  show("S")
+  show_child(78, parent: 77, started: each(8983, 8999))
+  show_child(79, parent: 78)
+  expect not descends_from(each(78, 79), watched_job)
+  expect tick_after_joining(watched_job) == 90_000_000
 }

@@ -14,8 +14,8 @@ import ./store
 import ./turn
 
 // No command is started until its job has been let go.
-claim before Launcher.replace(_, process) {
-  last turn.wait_for_turn(_, job) returned _ and job.process == process
+claim before Launcher.replace(_, launched) {
+  last turn.wait_for_turn(_, job) returned _ and job == launched
 }
 
 claim never uses programs except [Launcher.replace, exec.check_exists]
@@ -70,7 +70,7 @@ fn is_inside_running_job(folder: Path, pid: Pid) -> Bool {
   if line.boot != machine.now().boot or machine.health_of(outer.process) is :gone { return false }
 
   // sudo and `env -i` drop the job's variable, and a process whose parent ends gets a new one.
-  launch.is_part_of(outer.process) or machine.descends_from(pid, outer.process)
+  launch.is_part_of(outer) or machine.descends_from(pid, outer)
 }
 
 // Doesn't return if the command starts.
@@ -103,7 +103,8 @@ fn run(folder: Path, labels: Labels, rest: [Text]) -> u8 {
   }
 
   turn.wait_for_turn(folder, job)
-  match Launcher.replace(words, job.process) {
+  turn.sleep_until(machine.tick_after_joining(job))
+  match Launcher.replace(words, job) {
     :failed(reason) => cannot_run(program, reason)
     :timed_out | :canceled | :malformed => complain(pacer_failed, "{program} wasn't started")
   }

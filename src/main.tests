@@ -1,14 +1,15 @@
 // These tests run the real main on a simulated machine. /proc and the print command are our fakes.
 import io
+import json
 import sim
 import tasks
 import unix { Process }
 import server/scenarios {
-  CommandResult, HostProcess, start_command, check_all_or_nothing, move_clock, run_command,
-  set_disk_fault, wait, write_file,
+  CommandResult, HostProcess, start_command, check_all_or_nothing, move_clock, read_file,
+  run_command, set_disk_fault, wait, write_file,
 }
 import ./launch { Launcher, Words }
-import ./line { Pid, ProcessId }
+import ./line { Job, Line, Pid }
 import ./machine { Proc }
 
 // `strangers` are numbers that have been given to processes that started later than any wrapper.
@@ -36,7 +37,7 @@ FakeLauncher is Launcher {
     if words[0] == "lp" { :found } else { :failed(:missing) }
   }
 
-  fn replace(self, words: Words, _process: ProcessId) -> Launcher.replace {
+  fn replace(self, words: Words, _job: Job) -> Launcher.replace {
     Console.print("{uptime_ms()}")
     _ = tasks.sleep(1s * (words.get(1)?.to_int() else 0))
     tasks.quit(0)
@@ -259,17 +260,25 @@ test "a killed command frees the printer, but its labels stay spent" with scenar
   })
 }
 
+// The variable that the command would get, for the job that the file shows as running.
+fn running_job_variable() -> Text {
+  saved = read_file("bench/line.json") else panic("it's been set up")
+  job = json.decode_saved<Line>(saved.bytes).running else panic("a job is running")
+  "LABEL_PACER_JOB={launch.mark(job)}"
+}
+
 test "a wrapper inside a job is refused for just as long as that job runs" with scenarios {
   with_printer(() => {
     wait(1m)
     outer = queue("1 lp 30")
     wait(1s)
-    expect run_command("LABEL_PACER_JOB=4000001:500 run 1 lp")
+    inside = "{running_job_variable()} run 1 lp"
+    expect run_command(inside)
       == refusal("this is inside a job that has the printer, and can't wait for it")
 
     // Nobody has asked since it ended, so the file still shows it as running.
     expect outer.wait_for_exit(1m) == 0
-    expect run_command("LABEL_PACER_JOB=4000001:500 run 1 lp").exit_code == 0
+    expect run_command(inside).exit_code == 0
   })
 }
 
@@ -296,7 +305,7 @@ test "a file from an earlier boot neither blocks the line nor gives labels" with
 test "a job from an earlier boot isn't taken for the one that a wrapper is inside" with scenarios {
   at_bench(() => {
     leave_file_from_earlier_boot()
-    expect run_command("LABEL_PACER_JOB=7:900 run 1 lp").exit_code == 0
+    expect run_command("{running_job_variable()} run 1 lp").exit_code == 0
   })
 }
 

@@ -19,6 +19,11 @@ fn sleep(time: Duration) {
   if tasks.sleep(time) is not :woke { fail error.other("the wait was interrupted") }
 }
 
+pub fn sleep_until(uptime: Int) {
+  left = uptime - machine.now().uptime
+  if left > 0 { sleep(left * 1us) }
+}
+
 // Sleeps until something happens to the process, or the time is up.
 fn watch(process: ProcessId, time: Duration) {
   at_first = machine.health_of(process)
