@@ -165,6 +165,39 @@ def test_suspended_waiter_is_passed_over():
     assert sleeper.wait(PATIENCE) == 0
 
 
+def as_shell_job():
+    """Lets a new process be suspended by Ctrl-Z, as an interactive shell does."""
+    os.setpgrp()
+    signal.signal(signal.SIGTSTP, signal.SIG_DFL)
+
+
+def is_suspended(process):
+    with open(f"/proc/{process.pid}/stat") as stat:
+        return stat.read().rpartition(")")[2].split()[0] == "T"
+
+
+def test_ctrl_z_leaves_the_lock_free():
+    waiters = []
+    for attempt in range(30):
+        for waiter in waiters:
+            waiter.kill()
+        set_up(f"ctrl_z{attempt}", "1h", 5)
+        waiters = [start(1, "true", preexec_fn=as_shell_job) for _ in range(20)]
+        for waiter in reversed(waiters):  # The last are still joining the line.
+            waiter.send_signal(signal.SIGTSTP)
+        wait_until(lambda: all(map(is_suspended, waiters)))
+
+        # Others can set the limit and print meanwhile.
+        setup = [PROGRAM, "setup", "--interval", "1ms", "--burst", "5"]
+        subprocess.run(setup, check=True, timeout=PATIENCE)
+        assert start(1, "true").wait(PATIENCE) == 0
+
+    # They carry on when they're resumed.
+    for waiter in waiters:
+        waiter.send_signal(signal.SIGCONT)
+    assert [waiter.wait(PATIENCE) for waiter in waiters] == [0] * len(waiters)
+
+
 def test_setup_and_jobs_wait_for_the_lock():
     set_up("locked", "1ms", 5)
     with lock("locked"):
