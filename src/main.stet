@@ -4,6 +4,7 @@ import error
 import exec
 import io
 import settings
+import sockets
 import system
 import ./bucket { Interval, Labels, Limit }
 import ./launch { Launcher, Words }
@@ -23,6 +24,10 @@ claim never uses programs except [Launcher.replace, exec.check_exists]
 // The line is only changed by these two, whose claims say that they hold the lock.
 claim never uses store.save except [store.ask, store.set_up]
 claim never uses files except [files.read, io.make_folders, store.lock, store.save, exec.replace]
+
+// Nobody can be suspended by Ctrl-Z while they hold the lock, and so hold everybody else up.
+claim before io.lock(_) inside sockets.receive_signals { true }
+claim before sockets.receive_signals(caught, _) { caught.has(:tstp) }
 
 // Makes print commands share one speed limit.
 data Options {
