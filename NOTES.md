@@ -19,7 +19,7 @@
 - A waiter whose batch no longer fits a lowered burst is refused.
 - Labels aren't given back if the command fails or is killed, since some may have printed. A command that's missing or isn't executable is refused before it joins the line.
 - A job ends when its own process does, even if that leaves others running in the background.
-- A suspended waiter (Ctrl-Z) keeps its place, but others go past it until it's resumed. A suspended command keeps the printer. A wrapper that's suspended in the instant that it holds the lock holds everybody up until it's resumed or killed.
+- A suspended waiter (Ctrl-Z) keeps its place, but others go past it until it's resumed. A suspended command keeps the printer. Ctrl-Z is put off while a wrapper holds the lock. SIGSTOP and SIGTTIN can't be, and a wrapper that they catch holding it holds everybody up until it's resumed or killed. The others say so after 10 seconds.
 - A command gets the variable `LABEL_PACER_JOB`, which lists its job and those that it's inside. Variables that begin with `STET_` aren't passed on, and if the caller ignores SIGXFSZ, the command doesn't.
 - A wrapper inside a running job on the same printer is refused, where it would wait for itself, even with jobs on other printers in between. It's inside if its `LABEL_PACER_JOB` lists that job, or if it descends from that job's command. What a script started before it became the wrapper, by `exec`, isn't inside. So that the two can be told apart, a command starts up to 10ms late.
 - If line.json is missing or damaged, jobs are refused until `setup` is run again. That starts a new line, which doesn't know of a command that's still running.

@@ -6,6 +6,7 @@ import io
 import settings
 import sockets
 import system
+import ./attempts
 import ./bucket { Interval, Labels, Limit }
 import ./launch { Launcher, Words }
 import ./line { Job, Pid }
@@ -19,7 +20,7 @@ claim before Launcher.replace(_, launched) {
   last turn.wait_for_turn(_, job) returned _ and job == launched
 }
 
-claim never uses programs except [Launcher.replace, exec.check_exists]
+claim never uses programs except [Launcher.replace, exec.check_exists, attempts.suspend]
 
 // The line is only changed by these two, whose claims say that they hold the lock.
 claim never uses store.save except [store.ask, store.set_up]
@@ -58,8 +59,13 @@ fn complain(exit_code: u8, message: Str) -> u8 {
 fn set_up(folder: Path, options: Setup) -> u8 {
   interval = Interval.of(options.interval.micros())
     else return complain(pacer_failed, "--interval has to be from 1us to 24h")
-  store.set_up(folder, Limit { interval, burst: options.burst })
-  0
+  attempts.until_answered(() => {
+    store.set_up(folder, Limit { interval, burst: options.burst }) catch store.Busy(_) {
+      return none
+    }
+
+    0
+  })
 }
 
 // The codes are a shell's.

@@ -9,6 +9,9 @@ import ./machine
 
 pub type Unusable = not_set_up | damaged
 
+// Somebody else holds the lock, so nothing was done.
+pub data Busy {}
+
 fn file_in(folder: Path) -> Path { "{folder}/line.json" }
 
 // Needs no lock. Read the clock afterward, so that nothing in the file is later than that reading.
@@ -41,7 +44,8 @@ fn lock(folder: Path) -> LockedFolder {
     result.folder == folder and io.lock(shared: false) returned _ and io.lock.calls.size == 1
   }
 
-  LockedFolder { folder, lock: io.lock("{folder}/") }
+  held = io.lock("{folder}/", wait: 0s) catch io.Error { reason: :busy, .. } { fail Busy {} }
+  LockedFolder { folder, lock: held }
 }
 
 // The lock has been taken just once, so it wasn't released between a load and a save.

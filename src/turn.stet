@@ -1,6 +1,7 @@
 // Waiting for a turn. The lock is only held inside `store.ask`, and never during a sleep.
 import error
 import tasks
+import ./attempts
 import ./bucket { Labels }
 import ./line { Job, ProcessId }
 import ./machine
@@ -39,7 +40,7 @@ pub fn wait_for_turn(folder: Path, job: Job) {
   claim if succeeds { last store.ask(folder, job) returned :go }
 
   loop {
-    match store.ask(folder, job) {
+    match attempts.until_answered(() => some(store.ask(folder, job)) catch store.Busy(_) { none }) {
       :go => return
       :behind(next, jobs_ahead) => watch(next.process, ask_every * jobs_ahead)
       :short_of_labels(micros) => sleep(min(micros * 1us, ask_every))

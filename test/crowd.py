@@ -156,7 +156,7 @@ def test_suspended_waiter_is_passed_over():
     set_up("suspended", "1ms", 5)
     holder = hold_printer()
     sleeper, other = queue(1, "true"), queue(1, "true")
-    with lock("suspended"):  # So it isn't stopped in the instant that it holds the lock.
+    with lock("suspended"):  # Unlike Ctrl-Z, SIGSTOP can catch it holding the lock.
         sleeper.send_signal(signal.SIGSTOP)
         wait_until(lambda: "true (suspended)" in status())
     holder.stdin.close()
