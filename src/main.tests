@@ -13,19 +13,27 @@ import ./line { Job, Line, Pid }
 import ./machine { Proc }
 
 // `strangers` are numbers that have been given to processes that started later than any wrapper.
-shared type FakeProc { strangers: List<Pid> = [], unreadable: Text = "" }
+// They show as asleep for the first `reads_until_change` reads, and then in `later_state`.
+shared type FakeProc {
+  strangers: List<Pid> = [],
+  reads_until_change: Int = 0,
+  later_state: Text = "S",
+  unreadable: Text = "",
+}
 
 FakeProc is Proc {
   fn boot_id(self) -> Proc.boot_id {
     if @unreadable == "boot_id" { :failed(io.error("/proc", :missing)) } else { :ok("boot-1") }
   }
 
-  fn stat(self, pid: Pid) -> Proc.stat {
+  fn stat(edit self, pid: Pid) -> Proc.stat {
     if @unreadable == "stat" { return :failed(io.error("/proc", :missing)) }
     is_stranger = @strangers.has(pid)
     if not is_stranger and not Process.is_alive(pid) { return :missing }
     started = if is_stranger { 900 } else { 500 }
-    :found("{pid} (lp) S 0 1 1 0 -1 0 0 0 0 0 0 0 0 0 20 0 1 0 {started} 0 0\n".into_bytes())
+    if is_stranger { @reads_until_change -= 1 }
+    state = if is_stranger and @reads_until_change < 0 { @later_state[..] } else { "S" }
+    :found("{pid} (lp) {state} 0 1 1 0 -1 0 0 0 0 0 0 0 0 0 20 0 1 0 {started} 0 0\n".into_bytes())
   }
 }
 
@@ -247,6 +255,32 @@ test "a killed waiter doesn't hold up the line, even if its number is reused" wi
     victim.signal(each(:kill, :int))
     if each(false, true) { Proc.strangers.push(4_000_001) }
     expect seconds_let_go([survivor], start) == [2]
+  })
+}
+
+// Puts waiters in the file that never ask for themselves.
+fn leave_waiters(count: Int) {
+  var jobs: List<Text> = []
+  for pid in 7..7 + count {
+    Proc.strangers.push(pid)
+    jobs.push(
+      `{"process":{"pid":` + "{pid}" + `,"started":900},"labels":1,"program":"lp","joined":0}`
+    )
+  }
+
+  bucket = `{"limit":{"interval":1000,"burst":5},"empty_at":0}`
+  write_file(
+    "bench/line.json",
+    `{"boot":"boot-1","bucket":` + bucket + `,"running":null,"waiting":[` + jobs.join(",") + "]}",
+  )
+}
+
+test "a job goes promptly if those ahead are suspended just as it joins" with scenarios {
+  at_bench(() => {
+    leave_waiters(5)
+    Proc.later_state = "T"
+    Proc.reads_until_change = 5
+    expect queue("1 lp").wait_for_exit(900ms) == 0
   })
 }
 
