@@ -5,8 +5,8 @@ import sim
 import tasks
 import unix { Process }
 import server/scenarios {
-  CommandResult, HostProcess, start_command, check_all_or_nothing, move_clock, read_file,
-  run_command, set_disk_fault, wait, write_file,
+  CommandResult, HostProcess, start_command, becomes_true, check_all_or_nothing, move_clock,
+  read_file, run_command, set_disk_fault, wait, write_file,
 }
 import ./launch { Launcher, Words }
 import ./line { Job, Line, Pid }
@@ -281,6 +281,17 @@ test "a job goes promptly if those ahead are suspended just as it joins" with sc
     Proc.later_state = "T"
     Proc.reads_until_change = 5
     expect queue("1 lp").wait_for_exit(900ms) == 0
+  })
+}
+
+test "a job goes promptly, whenever and however those ahead get out of its way" with scenarios {
+  at_bench(() => {
+    leave_waiters(each(1, 3))
+    Proc.later_state = each("T", "Z")
+    Proc.reads_until_change = each(0..=8)
+    job = queue("1 lp")
+    expect becomes_true(1s, () => Proc.reads_until_change < 0)
+    expect job.wait_for_exit(300ms) == 0
   })
 }
 
