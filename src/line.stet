@@ -20,7 +20,8 @@ pub data Census { gone: List<ProcessId> = [], suspended: List<ProcessId> = [] }
 
 pub type Answer =
   | go                                  // The labels are paid for, and the job is the running one.
-  | behind(next: Job, jobs_ahead: Int)  // `next` is the nearest job that has to end first.
+  | behind(next: Job, jobs_ahead: Int)  // `next` is the nearest waiter ahead that's awake.
+  | printer_busy(running: Job)          // It's this job's turn once that command has ended.
   | short_of_labels(micros: Int)        // It's this job's turn once the bucket has refilled.
   | too_large(burst: Labels)            // The bucket can never hold this batch.
 
@@ -115,7 +116,7 @@ pub fn Line.ask(edit self, job: Job, now: Now, census: Census) -> Answer {
   ahead = @waiting[..place].filter(other => not census.suspended.has(other.process))
   jobs_ahead = ahead.size + if @running is none { 0 } else { 1 }
   if ahead.last() is some(next) { return :behind(next, jobs_ahead) }
-  if @running is some(next) { return :behind(next, jobs_ahead) }
+  if @running is some(running) { return :printer_busy(running) }
   if @bucket.spend(job.labels, now.uptime) is some(micros) { return :short_of_labels(micros) }
 
   _ = @waiting.remove(place)

@@ -19,7 +19,7 @@ test "jobs run one at a time, in the order that they came" {
   var line = Line.new(limit, at(0))
   (a, b, c) = (job(3, 1), job(2, 1), job(1, 1))
   expect line.ask(a, at(100), Census {}) == :go
-  expect line.ask(b, at(100), Census {}) == :behind(a, 1)
+  expect line.ask(b, at(100), Census {}) == :printer_busy(a)
   expect line.ask(c, at(100), Census {}) == :behind(b, 2)
   expect line.ask(c, at(100), without([a])) == :behind(b, 1)
   expect line.ask(b, at(100), Census {}) == :go
@@ -51,7 +51,7 @@ test "a reused process number doesn't inherit the dead job's place" {
 test "a restart clears the line, and the bucket refills from when the machine came up" {
   var line = Line.new(limit, at(0))
   expect line.ask(job(1, 1), at(1000), Census {}) == :go
-  expect line.ask(job(2, 1), at(1000), Census {}) is :behind(_, _)
+  expect line.ask(job(2, 1), at(1000), Census {}) is :printer_busy(_)
   expect line.ask(job(3, 2), at(15, "second"), Census {}) == :short_of_labels(5)
   expect line.jobs() == [job(3, 2)]
 }
@@ -90,5 +90,5 @@ test "a suspended command keeps the printer" {
   var line = Line.new(limit, at(0))
   first = job(1, 1)
   expect line.ask(first, at(100), Census {}) == :go
-  expect line.ask(job(2, 1), at(100), Census { suspended: [first.process] }) == :behind(first, 1)
+  expect line.ask(job(2, 1), at(100), Census { suspended: [first.process] }) == :printer_busy(first)
 }

@@ -4,7 +4,7 @@ import tasks
 import ./attempts
 import ./bucket { Labels }
 import ./line { Job, ProcessId }
-import ./machine
+import ./machine { Health }
 import ./store
 
 pub data TooLarge { labels: Labels, burst: Labels }
@@ -25,13 +25,11 @@ pub fn sleep_until(uptime: Int) {
   if left > 0 { sleep(left * 1us) }
 }
 
-// Sleeps until something happens to the process, or the time is up.
-fn watch(process: ProcessId, time: Duration) {
-  at_first = machine.health_of(process)
-  if at_first is :gone { return }
+// Sleeps until the process is out of the way, as it may be already, or the time is up.
+fn watch(process: ProcessId, time: Duration, is_out_of_the_way: fn(Health) -> Bool) {
   for _ in 0..time / watch_every {
+    if is_out_of_the_way(machine.health_of(process)) { return }
     sleep(watch_every)
-    if machine.health_of(process) != at_first { return }
   }
 }
 
@@ -42,7 +40,9 @@ pub fn wait_for_turn(folder: Path, job: Job) {
   loop {
     match attempts.until_answered(() => some(store.ask(folder, job)) catch store.Busy(_) { none }) {
       :go => return
-      :behind(next, jobs_ahead) => watch(next.process, ask_every * jobs_ahead)
+      :behind(next, jobs_ahead) =>
+        watch(next.process, ask_every * jobs_ahead, health => health is :gone | :suspended)
+      :printer_busy(running) => watch(running.process, ask_every, health => health is :gone)
       :short_of_labels(micros) => sleep(min(micros * 1us, ask_every))
       :too_large(burst) => fail TooLarge { labels: job.labels, burst }
     }
