@@ -102,6 +102,11 @@ pub fn Line.ask(edit self, job: Job, now: Now, census: Census) -> Answer {
     @running == other and result is not :go
   }
 
+  // Nobody gets the printer but by being let go, and nobody keeps it once they're gone.
+  claim if result is not :go and @running is some(holder) {
+    old @boot == now.boot and old @running == holder and not census.gone.has(holder.process)
+  }
+
   // Those who are alive stay in order, and a newcomer goes behind them all.
   claim keeps_order(survivors(old self, now, census), @waiting, job, result)
 
