@@ -2,8 +2,12 @@
 
 ## Open questions
 - **Is it right to refuse a batch that's larger than the bucket?** SPEC.md leaves that to the builder. The wrapper can't split somebody else's command, and letting the batch through whole would rush the printer, so it's refused at once, and the caller has to split it.
-- **Should labels be counted when a command starts, or when it ends?** SPEC.md limits "the decision to let a job go", so they're counted at the start. A command that holds its labels back for a long time can therefore send them just ahead of the next job's.
+- **Should labels be counted when a command starts, or when it ends?** SPEC.md limits "the decision to let a job go", so they're counted at the start. A command that holds its labels back for a long time can therefore send them just ahead of the next job's, so that the printer gets two bursts at once. Counting them at the end would prevent that, but the bucket then wouldn't refill while a command runs.
 - **Should a job be allowed to wait for a second printer?** It is today. But if a job on A wraps one on B while another on B wraps one on A, each waits for the other, and both lines stand still until one is killed. Refusing every nested wrapper would prevent that, and would also stop scripts that work now.
+- **Should a job have a time limit?** It has none, so a command that hangs stops the line until it's killed. That includes one that waits for a wrapper behind it, as in `label-pacer run 1 a | label-pacer run 1 b` or `b < <(label-pacer run 1 a)`, and one that waits for a nested wrapper that has lost both its parent and its variables. A limit would end all of these, and the deadlock above, but could cut a slow print short.
+- **Should `setup` replace a damaged line.json while a command is running?** It does, since it can't tell, and the next job may then overlap that command. The alternative is a second record of the running job.
+- **Should a process that /proc hides count as dead?** It does, so under `hidepid` different users' commands may overlap. Counting it as alive would let a reused process number block the line.
+- **Does any print command need what Stet's runtime doesn't pass on?** That's listed below. Passing on all of it would take a launcher that isn't written in Stet.
 
 ## Rules that must always hold
 1. **The printer is never rushed.** In any stretch of time, all callers together are let go with no more than the burst, plus one label for each interval that has passed.
@@ -14,13 +18,14 @@
 6. **My command behaves as it does without the wrapper:** the same arguments, input, output and exit status.
 
 ## Other rules that a user would notice
+- Wrappers that start at almost the same moment join the line in whichever order they get the lock.
 - The bucket starts empty after the first `setup`, and after one that changes the limit. Repeating the same limit changes nothing.
 - An interval is from 1us to 24h, and a batch or a burst is from 1 to 1,000,000 labels.
 - A waiter whose batch no longer fits a lowered burst is refused.
 - Labels aren't given back if the command fails or is killed, since some may have printed. A command that's missing or isn't executable is refused before it joins the line.
 - A job ends when its own process does, even if that leaves others running in the background.
 - A suspended waiter (Ctrl-Z) keeps its place, but others go past it until it's resumed. A suspended command keeps the printer. Ctrl-Z is put off while a wrapper holds the lock. SIGSTOP and SIGTTIN can't be, and a wrapper that they catch holding it holds everybody up until it's resumed or killed. The others say so after 10 seconds.
-- A command gets the variable `LABEL_PACER_JOB`, which lists its job and those that it's inside. Variables that begin with `STET_` aren't passed on, and if the caller ignores SIGXFSZ, the command doesn't.
+- A command gets the variable `LABEL_PACER_JOB`, which lists its job and those that it's inside. Variables that begin with `STET_` and ambient capabilities (as from systemd's `AmbientCapabilities=`) aren't passed on. If the caller ignores SIGXFSZ, the command doesn't, and a standard stream that the caller closed is open again.
 - A wrapper inside a running job on the same printer is refused, where it would wait for itself, even with jobs on other printers in between. It's inside if its `LABEL_PACER_JOB` lists that job, or if it descends from that job's command. What a script started before it became the wrapper, by `exec`, isn't inside. So that the two can be told apart, a command starts up to 10ms late.
 - If line.json is missing or damaged, jobs are refused until `setup` is run again. That starts a new line, which doesn't know of a command that's still running.
 - A process that /proc hides counts as dead. The pace still holds then, but the order doesn't, and commands may overlap.

@@ -1,6 +1,6 @@
 # label-pacer
 
-Makes unrelated print commands share one speed limit, on Linux. Put it in front of each command that feeds a label printer, and say how many labels are coming. The commands then run one at a time, in the order that they came, and no faster than the printer can take them. There's no daemon.
+Makes unrelated print commands share one speed limit, on Linux. Put it in front of each command that feeds a label printer, and say how many labels are coming. The commands then run one at a time, in the order that they joined the line, and start no faster than the printer can take their labels. There's no daemon.
 
 Build it with `stet build`, and install tmp/main as `label-pacer`, or use `stet release` for one to ship.
 
@@ -26,6 +26,7 @@ which shows the bucket and the line:
 
 - When its turn comes, the wrapper becomes the command, which so has your input, output, signals and exit status. The wrapper's own codes are 125 if it refuses or fails, 126 if the command can't be run, and 127 if it isn't found.
 - **A batch that's larger than the burst is refused,** so split it.
+- **Wrap only the command that prints, and have its input ready.** Labels are counted when a command starts, so one that's slow to send them can still rush the printer together with the next. Two wrappers for one printer in a pipeline can wait for each other until one is killed.
 - To cancel a job, or to end one that has hung, kill the PID that `status` shows.
 - Each printer has a folder: `--dir`, or else `$LABEL_PACER_DIR`, or else /var/lib/label-pacer. For several users, give it to a group that they share, with mode 2775, and run `setup` under `umask 002`.
 - The callers have to be on one machine, and see each other in /proc, so not in separate containers or under `hidepid`.
@@ -37,18 +38,18 @@ The folder's line.json holds the limit, the bucket, the line and the kernel's bo
 Proved of the decision, given what the clock and /proc say (src/line.stet and src/promises.stet):
 - Under one limit, any run of requests, with any restarts among them, gets no more than the burst plus one label for each interval that the machine was up.
 - Changing the limit makes no labels. A different one starts with an empty bucket, even straight after a restart. Over any run of setups and requests, the labels, each at the interval then in force, take no longer than the first burst plus the time that the machine was up.
-- A job goes exactly when no command is still running, everybody ahead of it is dead or suspended, and the bucket has its labels.
+- A job goes exactly when no command is still running, everybody ahead of it is dead or suspended, and the bucket has its labels. No job gets the printer in any other way.
 - Live waiters keep their order, and a newcomer goes behind them. A change of limit keeps the running job and the waiters. While a waiter is alive and awake, only those ahead of it can go, and only a job that goes takes labels, so later ones can't take what a big batch is waiting for.
 
-Proved of the program around it (src/store.stet, src/machine.stet, src/turn.stet and src/main.stet):
+Proved of the program around it (src/store.stet, src/machine.stet, src/turn.stet, src/attempts.stet and src/main.stet):
 - No command is started until the decision has let its job go, and a line that shows it as running has been saved.
-- The decision is given the line that was loaded, a reading of the time since the boot that was taken after the load, and a census of all that line's jobs. The census counts a job as dead only if its entry in /proc was reported missing, or was read as having ended or as having another start time.
+- The decision is given the line that was loaded, a reading of the time since the boot that was taken after the load, and a census of all that line's jobs. The census counts a job as dead only if its entry in /proc was reported missing or forbidden, or was read as having ended or as having another start time.
 - What's saved is just the line that the decision left, with the bucket that paid, and an answer isn't given until any change is saved. `setup` likewise saves the loaded line with the limit set on it, and starts a new one, with an empty bucket, only if the file is missing or damaged. A line that's been written as JSON reads back the same.
-- Only those two save the file, and each holds one exclusive lock from before its load until after its save.
+- Only those two save the file, and each holds one exclusive lock from before its load until after its save. That lock is only taken inside a call that catches Ctrl-Z.
 
 These proofs say what happens if a call succeeds, and not that it does, or that a wait ends. They stop at the calls to the system, and take Stet's own claims about locks, saves and JSON as given. So the rest is only tested:
 - On a simulated machine: that the lock keeps callers apart, `setup` among them; that waiters wake up and get their turn; kills, power cuts and disk failures during a save; changes of the date; a file from an earlier boot; reading the command line; parsing /proc; and what `status` prints.
-- With the built program: that the boot id and the clock are the kernel's; zombies, suspended waiters and a reused process number; 200 callers at once, with some killed; refusing a wrapper that's inside a running job; and passing on arguments, input, variables, signal settings and exit status.
+- With the built program: that the boot id and the clock are the kernel's; zombies, suspended waiters and a reused process number; that Ctrl-Z leaves the lock free; 200 callers at once, with some killed; refusing a wrapper just if it's inside a running job; and passing on arguments, input, variables, signal settings and exit status.
 
 Checked at run time: the ranges of the numbers on the command line and in line.json, and any arithmetic or index that the compiler couldn't prove safe.
 
