@@ -24,7 +24,7 @@
 - A waiter whose batch no longer fits a lowered burst is refused.
 - Labels aren't given back if the command fails or is killed, since some may have printed. A command that's missing or isn't executable is refused before it joins the line.
 - A job ends when its own process does, even if that leaves others running in the background.
-- A suspended waiter (Ctrl-Z) keeps its place, but others go past it until it's resumed. A suspended command keeps the printer. Ctrl-Z is put off while a wrapper holds the lock. SIGSTOP and SIGTTIN can't be, and a wrapper that they catch holding it holds everybody up until it's resumed or killed. The others say so after 10 seconds.
+- A suspended waiter (Ctrl-Z) keeps its place, but others go past it until it's resumed. A suspended command keeps the printer. Ctrl-Z is put off while a wrapper holds the lock, and may have to be pressed again if it comes in the very instant that the job is let go. SIGSTOP and SIGTTIN can't be put off, and a wrapper that they catch holding it holds everybody up until it's resumed or killed. The others say so after 10 seconds.
 - A command gets the variable `LABEL_PACER_JOB`, which lists its job and those that it's inside. Variables that begin with `STET_` and ambient capabilities (as from systemd's `AmbientCapabilities=`) aren't passed on. If the caller ignores SIGXFSZ, the command doesn't, and a standard stream that the caller closed is open again.
 - A wrapper inside a running job on the same printer is refused, where it would wait for itself, even with jobs on other printers in between. It's inside if its `LABEL_PACER_JOB` lists that job, or if it descends from that job's command. What a script started before it became the wrapper, by `exec`, isn't inside. So that the two can be told apart, a command starts up to 10ms late.
 - If line.json is missing or damaged, jobs are refused until `setup` is run again. That starts a new line, which doesn't know of a command that's still running.

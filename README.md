@@ -41,7 +41,7 @@ Proved of the decision, given what the clock and /proc say (src/line.stet and sr
 - A job goes exactly when no command is still running, everybody ahead of it is dead or suspended, and the bucket has its labels. No job gets the printer in any other way.
 - Live waiters keep their order, and a newcomer goes behind them. A change of limit keeps the running job and the waiters. While a waiter is alive and awake, only those ahead of it can go, and only a job that goes takes labels, so later ones can't take what a big batch is waiting for.
 
-Proved of the program around it (src/store.stet, src/machine.stet, src/turn.stet, src/attempts.stet and src/main.stet):
+Proved of the program around it (src/store.stet, src/machine.stet, src/turn.stet, src/ctrl_z.stet and src/main.stet):
 - No command is started until the decision has let its job go, and a line that shows it as running has been saved.
 - The decision is given the line that was loaded, a reading of the time since the boot that was taken after the load, and a census of all that line's jobs. The census counts a job as dead only if its entry in /proc was reported missing or forbidden, or was read as having ended or as having another start time.
 - What's saved is just the line that the decision left, with the bucket that paid, and an answer isn't given until any change is saved. `setup` likewise saves the loaded line with the limit set on it, and starts a new one, with an empty bucket, only if the file is missing or damaged. A line that's been written as JSON reads back the same.

@@ -6,8 +6,8 @@ import io
 import settings
 import sockets
 import system
-import ./attempts
 import ./bucket { Interval, Labels, Limit }
+import ./ctrl_z
 import ./launch { Launcher, Words }
 import ./line { Job, Pid }
 import ./machine
@@ -20,7 +20,7 @@ claim before Launcher.replace(_, launched) {
   last turn.wait_for_turn(_, job) returned _ and job == launched
 }
 
-claim never uses programs except [Launcher.replace, exec.check_exists, attempts.suspend]
+claim never uses programs except [Launcher.replace, exec.check_exists, ctrl_z.suspend]
 
 // The line is only changed by these two, whose claims say that they hold the lock.
 claim never uses store.save except [store.ask, store.set_up]
@@ -59,13 +59,9 @@ fn complain(exit_code: u8, message: Str) -> u8 {
 fn set_up(folder: Path, options: Setup) -> u8 {
   interval = Interval.of(options.interval.micros())
     else return complain(pacer_failed, "--interval has to be from 1us to 24h")
-  attempts.until_answered(() => {
-    store.set_up(folder, Limit { interval, burst: options.burst }) catch store.Busy(_) {
-      return none
-    }
-
-    0
-  })
+  limit = Limit { interval, burst: options.burst }
+  ctrl_z.put_off(signals => turn.retry_while_busy(signals, () => store.set_up(folder, limit)))
+  0
 }
 
 // The codes are a shell's.

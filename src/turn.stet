@@ -1,8 +1,10 @@
 // Waiting for a turn. The lock is only held inside `store.ask`, and never during a sleep.
+import backoff
 import error
+import sockets { SignalQueue }
 import tasks
-import ./attempts
 import ./bucket { Labels }
+import ./ctrl_z
 import ./line { Job, ProcessId }
 import ./machine { Health }
 import ./store
@@ -16,20 +18,62 @@ const watch_every = 50ms
 // ask less often, so that a long line doesn't keep the lock busy.
 const ask_every = 1s
 
-fn sleep(time: Duration) {
-  if tasks.sleep(time) is not :woke { fail error.other("the wait was interrupted") }
-}
+// When a wait for the lock begins to back off, and when it's reported.
+const short_wait = 1s
+const long_wait = 10s
 
 pub fn sleep_until(uptime: Int) {
   left = uptime - machine.now().uptime
-  if left > 0 { sleep(left * 1us) }
+  if left > 0 and tasks.sleep(left * 1us) is not :woke {
+    fail error.other("the wait was interrupted")
+  }
+}
+
+// Tries a change to the line until nobody else holds the lock.
+pub fn retry_while_busy<R, E>(signals: SignalQueue, change: fn() -> R fails store.Busy | E) -> R {
+  var retries = backoff.Backoff.new(first_delay: 1ms, max_delay: 64ms)
+  var waited = 0s
+  loop {
+    return change() catch store.Busy(_) {
+      // Backing off at once would let later callers get the lock, and so join the line, first.
+      delay = if waited < short_wait { 1ms } else { retries.next_delay() }
+      ctrl_z.sleep(signals, delay)
+      if waited < long_wait <= waited + delay {
+        Log.line("label-pacer: still waiting for the lock on the printer's folder")
+      }
+
+      waited += delay
+      continue
+    }
+  }
 }
 
 // Sleeps until the process is out of the way, as it may be already, or the time is up.
-fn watch(process: ProcessId, time: Duration, is_out_of_the_way: fn(Health) -> Bool) {
+fn watch(
+  signals: SignalQueue,
+  process: ProcessId,
+  time: Duration,
+  is_out_of_the_way: fn(Health) -> Bool,
+) {
   for _ in 0..time / watch_every {
     if is_out_of_the_way(machine.health_of(process)) { return }
-    sleep(watch_every)
+    ctrl_z.sleep(signals, watch_every)
+  }
+}
+
+fn ask_until_let_go(signals: SignalQueue, folder: Path, job: Job) {
+  claim if succeeds { last store.ask(folder, job) returned :go }
+
+  loop {
+    match retry_while_busy(signals, () => store.ask(folder, job)) {
+      :go => return
+      :behind(next, jobs_ahead) =>
+        watch(signals, next.process, ask_every * jobs_ahead, health => health is not :alive)
+      :printer_busy(running) =>
+        watch(signals, running.process, ask_every, health => health is :gone)
+      :short_of_labels(micros) => ctrl_z.sleep(signals, min(micros * 1us, ask_every))
+      :too_large(burst) => fail TooLarge { labels: job.labels, burst }
+    }
   }
 }
 
@@ -37,14 +81,5 @@ fn watch(process: ProcessId, time: Duration, is_out_of_the_way: fn(Health) -> Bo
 pub fn wait_for_turn(folder: Path, job: Job) {
   claim if succeeds { last store.ask(folder, job) returned :go }
 
-  loop {
-    match attempts.until_answered(() => some(store.ask(folder, job)) catch store.Busy(_) { none }) {
-      :go => return
-      :behind(next, jobs_ahead) =>
-        watch(next.process, ask_every * jobs_ahead, health => health is :gone | :suspended)
-      :printer_busy(running) => watch(running.process, ask_every, health => health is :gone)
-      :short_of_labels(micros) => sleep(min(micros * 1us, ask_every))
-      :too_large(burst) => fail TooLarge { labels: job.labels, burst }
-    }
-  }
+  ctrl_z.put_off(signals => ask_until_let_go(signals, folder, job))
 }
