@@ -142,12 +142,15 @@ fn start_and_wait(arguments: Str, time: Duration) -> HostProcess {
 // Starts a wrapper, and gives it a moment to join the line.
 fn queue(arguments: Str) -> HostProcess { start_and_wait("run {arguments}", 10ms) }
 
+// The uptime in milliseconds at which the wrapper's command started, once it has ended.
+fn ms_let_go(process: HostProcess) -> Int {
+  expect process.wait_for_exit(1h) == 0
+  process.stdout().trim().to_int() else panic("it didn't print")
+}
+
 // Waits for the wrappers, and returns how many whole seconds after `start_ms` each was let go.
 fn seconds_let_go(processes: [HostProcess], start_ms: Int) -> List<Int> {
-  processes.map(process => {
-    expect process.wait_for_exit(1h) == 0
-    ((process.stdout().trim().to_int() else panic("it didn't print")) - start_ms) / 1000
-  })
+  processes.map(process => (ms_let_go(process) - start_ms) / 1000)
 }
 
 test "a burst goes at once, and the rest at the printer's pace" with scenarios {
@@ -175,6 +178,17 @@ test "a command has the printer to itself until it ends" with scenarios {
       """
     expect seconds_let_go(jobs, start) == [0, 30, 40]
     expect status().ends_with("nobody is in line\n")
+  })
+}
+
+test "a job waits for the labels that a slow one may have sent as it ended" with scenarios {
+  (slow_labels, next_labels, wait_ms) = each((10, 10, 1000), (10, 4, 400), (1, 9, 0), (1, 10, 100))
+  at_bench(() => {
+    expect run_command("setup --interval 100ms --burst 10") == CommandResult {}
+    wait(1m)
+    (slow, next) = (queue("{slow_labels} lp 2"), queue("{next_labels} lp"))
+    ended = ms_let_go(slow) + 2000
+    expect wait_ms <= ms_let_go(next) - ended < wait_ms + 100
   })
 }
 
