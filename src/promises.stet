@@ -101,6 +101,68 @@ pub fn setups_make_no_labels(take line: Line, start: Now, steps: [Step]) -> Proo
   proof_only(printing <= first_burst + elapsed)
 }
 
+// A caller's step, or some labels that reach the printer from the command that was last let go.
+pub type Event = step(Step) | send(at: Uptime, labels: Labels)
+
+// The pace as the printer sees it. Takes any line at any moment, and any events that follow under
+// its limit. A command sends its labels whenever it likes, until it ends. What the printer gets
+// comes to no more than the burst, plus one label for each interval that has passed. If the burst
+// was lowered below a batch that was already running, that batch takes its place in the bound.
+pub fn printer_gets_no_more_than_its_pace(
+  take line: Line,
+  start: Now,
+  events: [Event],
+) -> ProofOnly<Bool> {
+  require line.boot == start.boot
+  claim result
+
+  limit = line.bucket.limit
+  var previous = start
+  var command = line.running?.process
+  var unsent: Int = line.running?.labels else 0
+  spec at_once = max(limit.burst, unsent)
+  spec var received = 0
+  spec var elapsed = 0
+  for event in events {
+    invariant line.boot == previous.boot and line.bucket.limit == limit and unsent >= 0
+    invariant unsent == 0
+      or (line.running is some(job) and command == job.process and unsent <= job.labels)
+    invariant (received + unsent) * limit.interval + max(credit(line, previous), 0)
+      <= at_once * limit.interval + elapsed
+
+    now = match event {
+      :step(step) => step.now
+      :send(uptime, _) => Now { boot: previous.boot, uptime }
+    }
+
+    if now.boot != previous.boot { unsent = 0 }
+    match event {
+      :send(_, labels) => if labels <= unsent {
+        unsent -= labels
+        spec received += labels
+      }
+      :step(step) => match step.action {
+        :ask(job, census) => {
+          if command is some(process) and census.gone.has(process) { unsent = 0 }
+          if line.ask(job, now, census) is :go {
+            command = job.process
+            unsent = job.labels
+          }
+        }
+        :set_limit(new_limit) => {
+          if new_limit != limit { break }
+          line.set_limit(limit, now)
+        }
+      }
+    }
+
+    spec elapsed += time_up_between(previous, now)
+    previous = now
+  }
+
+  proof_only(received <= at_once + elapsed / limit.interval)
+}
+
 // Takes a waiter who stays alive and awake, and any steps in the same boot. Until that waiter's own
 // request is let go, the only jobs that go are those that were ahead of it at the start. So however
 // many jobs come later, a big batch never has more to wait for than it had when it joined.
