@@ -2,7 +2,6 @@
 
 ## Open questions
 - **Is it right to refuse a batch that's larger than the bucket?** SPEC.md leaves that to the builder. The wrapper can't split somebody else's command, and letting the batch through whole would rush the printer, so it's refused at once, and the caller has to split it.
-- **Should labels be counted when a command starts, or when it ends?** SPEC.md limits "the decision to let a job go", so they're counted at the start. A command that holds its labels back for a long time can therefore send them just ahead of the next job's, so that the printer gets two bursts at once. Counting them at the end would prevent that, but the bucket then wouldn't refill while a command runs.
 - **Should a job be allowed to wait for a second printer?** It is today. But if a job on A wraps one on B while another on B wraps one on A, each waits for the other, and both lines stand still until one is killed. Refusing every nested wrapper would prevent that, and would also stop scripts that work now.
 - **Should a job have a time limit?** It has none, so a command that hangs stops the line until it's killed. That includes one that waits for a wrapper behind it, as in `label-pacer run 1 a | label-pacer run 1 b` or `b < <(label-pacer run 1 a)`, and one that waits for a nested wrapper that has lost both its parent and its variables. A limit would end all of these, and the deadlock above, but could cut a slow print short.
 - **Should `setup` replace a damaged line.json while a command is running?** It does, since it can't tell, and the next job may then overlap that command. The alternative is a second record of the running job.
@@ -10,7 +9,7 @@
 - **Does any print command need what Stet's runtime doesn't pass on?** That's listed below. Passing on all of it would take a launcher that isn't written in Stet.
 
 ## Rules that must always hold
-1. **The printer is never rushed.** In any stretch of time, all callers together are let go with no more than the burst, plus one label for each interval that has passed.
+1. **The printer is never rushed.** In any stretch of time under one limit, all callers together are let go with no more than the burst, plus one label for each interval that has passed. The printer gets no more than that either, whenever each command sends its labels between its start and its end.
 2. **Changing the clock or restarting the machine gives nobody extra labels.**
 3. **A killed job never holds up the line,** even if its process number is reused, or it died while saving.
 4. **Nobody jumps the queue,** so a big batch gets its turn however many small ones keep coming.

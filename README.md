@@ -26,7 +26,9 @@ which shows the bucket and the line:
 
 - When its turn comes, the wrapper becomes the command, which so has your input, output, signals and exit status. The wrapper's own codes are 125 if it refuses or fails, 126 if the command can't be run, and 127 if it isn't found.
 - **A batch that's larger than the burst is refused,** so split it.
-- **Wrap only the command that prints, and have its input ready.** Labels are counted when a command starts, so one that's slow to send them can still rush the printer together with the next. Two wrappers for one printer in a pipeline can wait for each other until one is killed.
+- **A command's labels count until it has ended,** since it may send them at any moment. A job pays when it goes. While its command runs or is suspended, the bucket fills no higher than the burst less its labels, or not at all if a lowered burst leaves no room. It fills to the burst again from the command's end, even if that failed or was killed.
+- **So a command that stays running while the printer prints costs time.** At the limit above, one that sends 10 labels and waits 5s for them to come out leaves the bucket empty, and the next 10 wait another 5s. That's half the printer's speed. To keep full speed, use batches of up to half the burst, or a command that ends as soon as it has sent.
+- **Wrap only the command that prints.** Two wrappers for one printer in a pipeline can wait for each other until one is killed.
 - To cancel a job, or to end one that has hung, kill the PID that `status` shows.
 - Each printer has a folder: `--dir`, or else `$LABEL_PACER_DIR`, or else /var/lib/label-pacer. For several users, give it to a group that they share, with mode 2775, and run `setup` under `umask 002`.
 - The callers have to be on one machine, and see each other in /proc, so not in separate containers or under `hidepid`.

@@ -31,6 +31,12 @@ pub fn Bucket.credit(self, now: Uptime) -> Int {
 // The whole labels that could go now.
 pub fn Bucket.available(self, now: Uptime) -> Int { max(@credit(now), 0) / @limit.interval }
 
+// Drops whatever the bucket holds above the burst less these labels.
+pub fn Bucket.leave_room_for(edit self, labels: Labels, now: Uptime) {
+  most = max(@limit.burst - labels, 0) * @limit.interval
+  @empty_at = max(@empty_at, now - most)
+}
+
 // Takes the labels and returns none, or else takes nothing and returns the time until they're
 // there.
 pub fn Bucket.spend(edit self, labels: Labels, now: Uptime) -> Int? {

@@ -51,15 +51,30 @@ pub fn Line.jobs(self) -> List<Job> {
   if @running is some(job) { [job] + @waiting } else { @waiting }
 }
 
-// Forgets the jobs that have ended. After a restart that's all of them, and since nobody knows how
-// long the machine was down, the bucket counts as having been empty when it came up.
+// Forgets the jobs that have ended, and counts a command among them as having run until `now`.
+// After a restart that's all of them, and since nobody knows how long the machine was down, the
+// bucket counts as having been empty when it came up.
 pub fn Line.catch_up(edit self, now: Now, census: Census) {
   if @boot != now.boot {
     self = Line.new(@bucket.limit, Now { boot: now.boot, uptime: 0 })
   }
 
-  if @running is some(job) and census.gone.has(job.process) { @running = none }
+  // A command may send its labels at any moment until it ends, so the bucket leaves room for them.
+  if @running is some(job) and census.gone.has(job.process) {
+    @bucket.leave_room_for(job.labels, now.uptime)
+    @running = none
+  }
+
   @waiting.retain(job => not census.gone.has(job.process))
+}
+
+// The whole labels that a job would find. The line has to have caught up with `now`.
+pub fn Line.available(self, now: Now) -> Int {
+  claim if @boot == now.boot { result == max(credit(self, now), 0) / @bucket.limit.interval }
+
+  var bucket = @bucket
+  if @running is some(job) { bucket.leave_room_for(job.labels, now.uptime) }
+  bucket.available(now.uptime)
 }
 
 // A different limit empties the bucket, so that switching between two can't make labels.

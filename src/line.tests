@@ -92,3 +92,27 @@ test "a suspended command keeps the printer" {
   expect line.ask(first, at(100), Census {}) == :go
   expect line.ask(job(2, 1), at(100), Census { suspended: [first.process] }) == :printer_busy(first)
 }
+
+test "while a command runs or is suspended, the bucket leaves room for its labels" {
+  var line = Line.new(limit, at(0))
+  first = job(1, 2)
+  expect line.ask(first, at(20), Census {}) == :go
+  line.catch_up(at(25), each(Census {}, Census { suspended: [first.process] }))
+  moments: List<Uptime> = [25, 30, 50, 1000]
+  expect moments.map(now => line.available(at(now))) == [0, 1, 3, 3]
+}
+
+test "an end that nobody saw counts from when a job finds it, and then the bucket refills" {
+  var line = Line.new(limit, at(0))
+  expect line.ask(job(1, 5), at(100), Census {}) == :go
+  expect line.ask(job(2, 4), at(1000), without([job(1, 5)])) == :short_of_labels(40)
+  expect line.available(at(1049)) == 4 and line.available(at(1050)) == 5
+}
+
+test "a burst that's lowered below a running batch leaves no room until that has ended" {
+  var line = Line.new(limit, at(0))
+  expect line.ask(job(1, 5), at(100), Census {}) == :go
+  line.set_limit(Limit { interval: 10, burst: 3 }, at(200))
+  expect line.available(at(1000)) == 0
+  expect line.ask(job(2, 1), at(1000), without([job(1, 5)])) == :short_of_labels(10)
+}

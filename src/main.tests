@@ -169,7 +169,7 @@ test "a command has the printer to itself until it ends" with scenarios {
     jobs = [queue("1 lp 30"), queue("2 lp 10"), queue("1 lp")]
     wait(3s)
     expect status() == """
-      5 of 5 labels available, and one more every 1s
+      4 of 5 labels available, and one more every 1s
       PLACE        PID  LABELS  AGE  PROGRAM
       running  4000001       1   3s  lp
       1        4000002       2   3s  lp

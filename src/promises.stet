@@ -4,7 +4,17 @@ part of line
 // The bucket's contents and a job's price, both in microseconds of refilling.
 spec fn credit(line: Line, now: Now) -> Int {
   refilled = if line.boot == now.boot { now.uptime - line.bucket.empty_at } else { now.uptime }
-  min(refilled, line.bucket.limit.burst * line.bucket.limit.interval)
+  min(refilled, ceiling(line, now) * line.bucket.limit.interval)
+}
+
+// The bucket fills to the burst, less the labels of a command that isn't known to have ended.
+spec fn ceiling(line: Line, now: Now) -> Int {
+  burst = line.bucket.limit.burst
+  if line.boot == now.boot and line.running is some(job) {
+    max(burst - job.labels, 0)
+  } else {
+    burst
+  }
 }
 
 spec fn cost(line: Line, job: Job) -> Int { job.labels * line.bucket.limit.interval }

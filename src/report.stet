@@ -11,7 +11,7 @@ fn row(place: Str, job: Job, now: Now, census: Census) -> List<Text> {
 // `line` has to have caught up with `now`.
 pub fn status(line: Line, now: Now, census: Census) -> Text {
   limit = line.bucket.limit
-  heading = "{line.bucket.available(now.uptime)} of {limit.burst.with_noun("label", "labels")} "
+  heading = "{line.available(now)} of {limit.burst.with_noun("label", "labels")} "
     + "available, and one more every {limit.interval * 1us}\n"
   if line.jobs().is_empty() { return heading + "nobody is in line\n" }
 

@@ -107,7 +107,9 @@ pub fn ask(folder: Path, job: Job) -> Answer {
 
   claim before load(from) { from == folder and is_locked_once(folder) }
   claim before save(into, _) { into.folder == folder and is_locked_once(folder) }
-  claim before machine.now() { load returned _ }
+
+  // A command that's found gone counts as ending at this reading, so that has to come afterward.
+  claim before machine.now() { load returned _ and machine.census returned _ }
 
   // There's one decision. It's given the line that was loaded, this job, the clock's reading, and
   // the census of that line's jobs.

@@ -87,7 +87,6 @@ def test_pace_holds_through_kills():
     interval_ns, burst = 10_000_000, 8
     set_up("pace", "10ms", burst)
     time.sleep(0.2)
-    previous = time.time_ns()
     rng = random.Random(1)
     survivors = []
     for _ in range(200):
@@ -103,13 +102,12 @@ def test_pace_holds_through_kills():
     printed = [tuple(map(int, row.split())) for row in open("printed")]
     assert len(printed) >= len(survivors)
 
-    # Each job was let go after the time that the one before it printed, and before its own.
-    for first in range(len(printed)):
+    # Each job's labels reached the printer at the time that it printed.
+    for first, (_, since) in enumerate(printed):
         total = 0
         for labels, at in printed[first:]:
             total += labels
-            assert total <= burst + (at - previous) // interval_ns
-        previous = printed[first][1]
+            assert total <= burst + (at - since) // interval_ns
 
 
 def test_jobs_run_alone_and_in_order():
