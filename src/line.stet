@@ -55,6 +55,18 @@ pub fn Line.jobs(self) -> List<Job> {
 // After a restart that's all of them, and since nobody knows how long the machine was down, the
 // bucket counts as having been empty when it came up.
 pub fn Line.catch_up(edit self, now: Now, census: Census) {
+  // An end neither gives labels nor takes any. It only lets the bucket fill further from then on.
+  claim @boot == now.boot and @bucket.limit == old @bucket.limit
+  claim credit(self, now) == credit(old self, now)
+  claim @running
+    == if old @boot == now.boot and old @running is some(job) and not census.gone.has(job.process) {
+      old @running
+    } else {
+      none
+    }
+
+  claim @waiting == survivors(old self, now, census)
+
   if @boot != now.boot {
     self = Line.new(@bucket.limit, Now { boot: now.boot, uptime: 0 })
   }
@@ -104,6 +116,8 @@ pub fn Line.ask(edit self, job: Job, now: Now, census: Census) -> Answer {
   // Only a job that goes takes anything from the bucket, and it pays in full.
   claim @boot == now.boot and @bucket.limit == old @bucket.limit
   claim credit(self, now) == credit(old self, now) - if result is :go { cost(self, job) } else { 0 }
+  claim most_credit(self, now)
+    <= most_credit(old self, now) - if result is :go { cost(self, job) } else { 0 }
   claim if result is :go { credit(self, now) >= 0 and @running == job }
 
   // It's only refused if it's larger than the burst, and never told to wait longer than it has to.

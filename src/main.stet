@@ -9,7 +9,8 @@ import system
 import ./bucket { Interval, Labels, Limit }
 import ./ctrl_z
 import ./launch { Launcher, Words }
-import ./line { Job, Pid }
+import ./line { Job, Pid, ProcessId }
+import ./lookout
 import ./machine
 import ./report
 import ./store
@@ -22,8 +23,8 @@ claim before Launcher.replace(_, launched) {
 
 claim never uses programs except [Launcher.replace, exec.check_exists, ctrl_z.suspend]
 
-// The line is only changed by these two, whose claims say that they hold the lock.
-claim never uses store.save except [store.ask, store.set_up]
+// The line is only changed by these three, whose claims say that they hold the lock.
+claim never uses store.save except [store.ask, store.record_end, store.set_up]
 claim never uses files except [files.read, io.make_folders, store.lock, store.save, exec.replace]
 
 // Nobody can be suspended by Ctrl-Z while they hold the lock, and so hold everybody else up.
@@ -40,6 +41,7 @@ type Action =
   | setup(Setup)                            // set the limit that every caller shares
   | run(labels: Labels, command: cli.Rest)  // wait for a turn, and then run the command
   | status                                  // show the bucket and the line
+  | lookout(pid: Pid, started: Int)         // record when a job ends (`run` starts this itself)
 
 data Setup {
   interval: Duration,  // the time that the printer needs for each label, such as 500ms
@@ -141,6 +143,10 @@ fn main() -> u8 {
     :setup(setup) => set_up(folder, setup)
     :run(labels, command) => run(folder, labels, command.texts())
     :status => show_status(folder)
+    :lookout(pid, started) => {
+      lookout.watch(folder, ProcessId { pid, started })
+      0
+    }
   } catch e {
     message = match e {
       store.Unusable(:not_set_up) => "no limit is set in {folder}, so run `label-pacer setup`"

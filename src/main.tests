@@ -319,6 +319,35 @@ test "a killed command frees the printer, but its labels stay spent" with scenar
   })
 }
 
+test "a lookout has the bucket refill from a command's end, though nobody is waiting"
+    with scenarios {
+  with_printer(() => {
+    wait(1m)
+    job = queue("5 lp 30")
+    lookout = start_and_wait("lookout 4000001 500", 10s)
+    expect lookout.exit_code() is none and status().starts_with("0 of 5")
+    if each(false, true) { job.signal(:kill) }
+    _ = job.wait_for_exit(1m)
+    wait(2900ms)
+    expect status() == idle_with(2)
+    wait(200ms)
+    expect status() == idle_with(3)
+    expect lookout.exit_code() == 0
+  })
+}
+
+test "a lookout that comes late leaves the next command alone" with scenarios {
+  with_printer(() => {
+    wait(1m)
+    expect run_command("run 1 lp").exit_code == 0
+    _ = queue("2 lp 30")
+    wait(10s)
+    before = read_file("bench/line.json")
+    expect run_command("lookout 4000001 500") == CommandResult {}
+    expect read_file("bench/line.json") == before
+  })
+}
+
 // The variable that the command would get, for the job that the file shows as running.
 fn running_job_variable() -> Text {
   saved = read_file("bench/line.json") else panic("it's been set up")

@@ -3,8 +3,13 @@ part of line
 
 // The bucket's contents and a job's price, both in microseconds of refilling.
 spec fn credit(line: Line, now: Now) -> Int {
+  min(most_credit(line, now), ceiling(line, now) * line.bucket.limit.interval)
+}
+
+// What the bucket holds if the running command turns out to have ended long ago.
+spec fn most_credit(line: Line, now: Now) -> Int {
   refilled = if line.boot == now.boot { now.uptime - line.bucket.empty_at } else { now.uptime }
-  min(refilled, ceiling(line, now) * line.bucket.limit.interval)
+  min(refilled, line.bucket.limit.burst * line.bucket.limit.interval)
 }
 
 // The bucket fills to the burst, less the labels of a command that isn't known to have ended.
@@ -47,41 +52,53 @@ spec fn time_up_between(earlier: Now, later: Now) -> Int {
   if later.boot == earlier.boot { max(later.uptime - earlier.uptime, 0) } else { later.uptime }
 }
 
-// One caller's question, with whatever the clock and /proc said at the time.
-pub data Request { job: Job, now: Now, census: Census }
+// Something that a caller does to the line, with whatever the clock and /proc said at the time. A
+// lookout may record an end long after it saw it.
+pub data Step { now: Now, action: Action }
+pub type Action = ask(Job, Census) | set_limit(Limit) | record_end(ProcessId, seen: Uptime)
 
-// Takes any line at any moment, and any requests that follow, with any restarts among them. The
-// labels that are let go come to no more than the burst, plus one for each interval that has
-// passed. The time that the machine was down isn't counted, so the real rate can only be lower.
-pub fn printer_is_never_rushed(
-  take line: Line,
-  start: Now,
-  requests: [Request],
-) -> ProofOnly<Bool> {
+// What a lookout does to the line.
+fn record_end(edit line: Line, process: ProcessId, seen: Uptime, now: Now) {
+  line.catch_up(Now { boot: now.boot, uptime: seen }, Census { gone: [process] })
+}
+
+// Takes any line at any moment, and any steps that follow under its limit, with any restarts among
+// them. The labels that are let go come to no more than the burst, plus one for each interval that
+// has passed. The time that the machine was down isn't counted, so the real rate can only be lower.
+pub fn printer_is_never_rushed(take line: Line, start: Now, steps: [Step]) -> ProofOnly<Bool> {
   require line.boot == start.boot
   claim result
 
   limit = line.bucket.limit
-  var previous = start
+  spec var previous = start
   spec var labels = 0
   spec var elapsed = 0
-  for request in requests {
-    invariant labels * limit.interval + max(credit(line, previous), 0)
+  for step in steps {
+    invariant line.boot == previous.boot and line.bucket.limit == limit
+    invariant labels * limit.interval + max(most_credit(line, previous), 0)
       <= limit.burst * limit.interval + elapsed
 
-    now = request.now
-    spec elapsed += time_up_between(previous, now)
-    answer = line.ask(request.job, now, request.census)
-    spec labels += if answer is :go { request.job.labels } else { 0 }
-    previous = now
+    match step.action {
+      :ask(job, census) => {
+        answer = line.ask(job, step.now, census)
+        spec labels += if answer is :go { job.labels } else { 0 }
+        prove if answer is :go {
+          most_credit(line, step.now) >= 0 and cost(line, job) == job.labels * limit.interval
+        }
+      }
+      :set_limit(new_limit) => {
+        if new_limit != limit { break }
+        line.set_limit(limit, step.now)
+      }
+      :record_end(process, seen) => record_end(edit line, process, seen, step.now)
+    }
+
+    spec elapsed += time_up_between(previous, step.now)
+    spec previous = step.now
   }
 
   proof_only(labels <= limit.burst + elapsed / limit.interval)
 }
-
-// Something that a caller does to the line.
-pub data Step { now: Now, action: Action }
-pub type Action = ask(Job, Census) | set_limit(Limit)
 
 // As above, but the limit may be changed at any point. Each label takes the interval that's in
 // force when it's let go, and together they take no longer than the first burst and the time that
@@ -95,7 +112,7 @@ pub fn setups_make_no_labels(take line: Line, start: Now, steps: [Step]) -> Proo
   spec var printing = 0
   spec var elapsed = 0
   for step in steps {
-    invariant printing + max(credit(line, previous), 0) <= first_burst + elapsed
+    invariant printing + max(most_credit(line, previous), 0) <= first_burst + elapsed
 
     spec elapsed += time_up_between(previous, step.now)
     spec previous = step.now
@@ -105,6 +122,7 @@ pub fn setups_make_no_labels(take line: Line, start: Now, steps: [Step]) -> Proo
         spec printing += if answer is :go { cost(line, job) } else { 0 }
       }
       :set_limit(limit) => line.set_limit(limit, step.now)
+      :record_end(process, seen) => record_end(edit line, process, seen, step.now)
     }
   }
 
@@ -130,14 +148,21 @@ pub fn printer_gets_no_more_than_its_pace(
   var previous = start
   var command = line.running?.process
   var unsent: Int = line.running?.labels else 0
+  var last_sent: Uptime? = none
   spec at_once = max(limit.burst, unsent)
   spec var received = 0
   spec var elapsed = 0
   for event in events {
     invariant line.boot == previous.boot and line.bucket.limit == limit and unsent >= 0
-    invariant unsent == 0
-      or (line.running is some(job) and command == job.process and unsent <= job.labels)
+    invariant if line.running is some(job) {
+      command == job.process and unsent <= job.labels
+    } else {
+      unsent == 0
+    }
+
     invariant (received + unsent) * limit.interval + max(credit(line, previous), 0)
+      <= at_once * limit.interval + elapsed
+    invariant received * limit.interval + credit_if_ended(line, previous, last_sent)
       <= at_once * limit.interval + elapsed
 
     now = match event {
@@ -149,6 +174,7 @@ pub fn printer_gets_no_more_than_its_pace(
     match event {
       :send(_, labels) => if labels <= unsent {
         unsent -= labels
+        last_sent = now.uptime
         spec received += labels
       }
       :step(step) => match step.action {
@@ -157,11 +183,21 @@ pub fn printer_gets_no_more_than_its_pace(
           if line.ask(job, now, census) is :go {
             command = job.process
             unsent = job.labels
+            last_sent = none
           }
         }
         :set_limit(new_limit) => {
           if new_limit != limit { break }
           line.set_limit(limit, now)
+        }
+        :record_end(process, seen) => {
+          if command == process {
+            // A lookout never takes an end as earlier than it was.
+            if last_sent is some(at) and seen < at { break }
+            unsent = 0
+          }
+
+          record_end(edit line, process, seen, now)
         }
       }
     }
@@ -171,6 +207,15 @@ pub fn printer_gets_no_more_than_its_pace(
   }
 
   proof_only(received <= at_once + elapsed / limit.interval)
+}
+
+// The most that the bucket can turn out to hold, if the running command didn't end before `end`.
+spec fn credit_if_ended(line: Line, now: Now, end: Uptime?) -> Int {
+  if line.running is not none and end is some(at) {
+    min(most_credit(line, now), ceiling(line, now) * line.bucket.limit.interval + now.uptime - at)
+  } else {
+    most_credit(line, now)
+  }
 }
 
 // Takes a waiter who stays alive and awake, and any steps in the same boot. Until that waiter's own
@@ -196,6 +241,10 @@ pub fn nobody_jumps_the_queue(take line: Line, place: Size, steps: [Step]) -> Pr
         }
       }
       :set_limit(limit) => line.set_limit(limit, step.now)
+      :record_end(process, seen) => {
+        if process == waiter { break }
+        record_end(edit line, process, seen, step.now)
+      }
     }
   }
 

@@ -4,7 +4,7 @@
 import io
 import json
 import ./bucket { Limit }
-import ./line { Answer, Job, Line }
+import ./line { Answer, Census, Job, Line, Now, ProcessId }
 import ./machine
 
 pub type Unusable = not_set_up | damaged
@@ -144,4 +144,30 @@ pub fn ask(folder: Path, job: Job) -> Answer {
   answer = line.ask(job, machine.now(), census)
   if line != saved { save(locked, line) }
   answer
+}
+
+// Records that the process had ended by `seen`. That changes nothing if a job has found it gone.
+pub fn record_end(folder: Path, process: ProcessId, seen: Now) {
+  claim before load(from) { from == folder and is_locked_once(folder) }
+  claim before save(into, _) { into.folder == folder and is_locked_once(folder) }
+
+  // The line that was loaded is told of this one end, and what's saved is the line as that left it.
+  claim Line.catch_up.calls.size <= 1
+  claim before Line.catch_up(line, now, census) {
+    last load(_) returned loaded and loaded == line and now == seen and census.gone == [process]
+  }
+
+  claim before save(_, written) {
+    any Line.catch_up(changed, _, _) returned _ { changed == written }
+  }
+
+  claim if succeeds {
+    any Line.catch_up(changed, _, _) returned _ { save returned _ or load returned changed }
+  }
+
+  locked = lock(folder)
+  saved = load(folder)
+  var line = copy saved
+  line.catch_up(seen, Census { gone: [process] })
+  if line != saved { save(locked, line) }
 }
