@@ -1,6 +1,7 @@
 # Notes
 
 ## Open questions
+- **Does any print command need an ignored SIGCHLD passed on?** It isn't, which falls short of rule 6, and wasn't on the list that the owner accepted. Stet's runtime resets that signal, before `main`, in any program that can start a child, and the lookout is one. Such a command's children stay as zombies until it waits for them or ends. `label-pacer run 1 env --ignore-signal=CHLD lp` puts it back. Passing it on would take a launcher that isn't written in Stet.
 - **Is it right to refuse a batch that's larger than the bucket?** SPEC.md leaves that to the builder. The wrapper can't split somebody else's command, and letting the batch through whole would rush the printer, so it's refused at once, and the caller has to split it.
 - **Should a job be allowed to wait for a second printer?** It is today. But if a job on A wraps one on B while another on B wraps one on A, each waits for the other, and both lines stand still until one is killed. Refusing every nested wrapper would prevent that, and would also stop scripts that work now.
 - **Should a job have a time limit?** It has none, so a command that hangs stops the line until it's killed. That includes one that waits for a wrapper behind it, as in `label-pacer run 1 a | label-pacer run 1 b` or `b < <(label-pacer run 1 a)`, and one that waits for a nested wrapper that has lost both its parent and its variables. A limit would end all of these, and the deadlock above, but could cut a slow print short.
@@ -23,8 +24,10 @@
 - A waiter whose batch no longer fits a lowered burst is refused.
 - Labels aren't given back if the command fails or is killed, since some may have printed. A command that's missing or isn't executable is refused before it joins the line.
 - A job ends when its own process does, even if that leaves others running in the background.
+- A command's end is never taken as earlier than it was, and on an unloaded machine at most 100ms later. If the lock is held then, the lookout stays until it's free, and a waiter that gets it first takes the end as that moment.
+- A job prints even if its lookout can't be started. Then, or if the job is killed before it has one, or the lookout is killed or can't save, or an older label-pacer started the command, the end counts from when the next job finds it. Until then `status` shows the bucket as held down. Neither `status` nor `setup` records an end.
 - A suspended waiter (Ctrl-Z) keeps its place, but others go past it until it's resumed. A suspended command keeps the printer. Ctrl-Z is put off while a wrapper holds the lock, and may have to be pressed again if it comes in the very instant that the job is let go. SIGSTOP and SIGTTIN can't be put off, and a wrapper that they catch holding it holds everybody up until it's resumed or killed. The others say so after 10 seconds.
-- A command gets the variable `LABEL_PACER_JOB`, which lists its job and those that it's inside. Variables that begin with `STET_` and ambient capabilities (as from systemd's `AmbientCapabilities=`) aren't passed on. If the caller ignores SIGXFSZ, the command doesn't, and a standard stream that the caller closed is open again.
+- A command gets the variable `LABEL_PACER_JOB`, which lists its job and those that it's inside. Variables that begin with `STET_` and ambient capabilities (as from systemd's `AmbientCapabilities=`) aren't passed on. If the caller ignores SIGXFSZ or SIGCHLD, the command doesn't, and a standard stream that the caller closed is open again.
 - A wrapper inside a running job on the same printer is refused, where it would wait for itself, even with jobs on other printers in between. It's inside if its `LABEL_PACER_JOB` lists that job, or if it descends from that job's command. What a script started before it became the wrapper, by `exec`, isn't inside. So that the two can be told apart, a command starts up to 10ms late.
 - If line.json is missing or damaged, jobs are refused until `setup` is run again. That starts a new line, which doesn't know of a command that's still running.
 - A process that /proc hides counts as dead. The pace still holds then, but the order doesn't, and commands may overlap.

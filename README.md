@@ -36,6 +36,8 @@ which shows the bucket and the line:
 ## How it works
 The folder's line.json holds the limit, the bucket, the line and the kernel's boot id. A wrapper locks the folder, decides, replaces the file whole, and unlocks before it sleeps. Time is measured from the boot, so the date plays no part. A job is known by its process number and start time, and is dropped once /proc no longer shows it. After a restart the line is empty, and the bucket fills from nothing, starting when the machine came up.
 
+Just before it becomes the command, a wrapper leaves a *lookout*, which `ps` shows as `/proc/self/exe --dir=FOLDER lookout PID STARTED`. It has a session of its own and none of your streams. It looks for the command's end every 20ms, puts that time on record and exits, so that an idle bench refills. If nothing saw the end, as when the lookout was killed too, the command counts as ending when the next job finds it gone.
+
 ## What's proved, and what's tested
 Proved of the decision, given what the clock and /proc say (src/line.stet and src/promises.stet):
 - Under one limit, any run of requests, with any restarts among them, gets no more than the burst plus one label for each interval that the machine was up.

@@ -1,6 +1,7 @@
 // A wrapper becomes its command, and so can't see that end. A lookout does, so that the bucket
 // refills from then even if no job is waiting.
 import error
+import exec { any_argument }
 import tasks
 import ./ctrl_z
 import ./line { ProcessId }
@@ -10,6 +11,27 @@ import ./turn
 
 // This is about how late an end can be noticed.
 const look_every = 20ms
+
+// In a session of its own, it's spared by Ctrl-C and by a kill of the job's group. It gets none of
+// the caller's streams.
+const apart = exec.Start { group: :new_session, input: :discard, output: :discard, error: :discard }
+
+// Leaves a lookout for this process. A go-between starts it and exits, so that it's no child of the
+// command's. If it can't be started, the job still prints, and the next one finds its end.
+pub fn post(folder: Path, own: ProcessId) {
+  command: Command =
+    "/proc/self/exe --dir={any_argument(folder)} lookout --detach {own.pid} {own.started}"
+  _ = exec.run(command, apart) catch _ { return }
+}
+
+// The go-between's work.
+pub fn detach(folder: Path, process: ProcessId) {
+  command: Command =
+    "/proc/self/exe --dir={any_argument(folder)} lookout {process.pid} {process.started}"
+  if exec.start_detached(command, apart) is not :started(_) {
+    fail error.other("the lookout couldn't be started")
+  }
+}
 
 // Waits for the process to end, and puts that on record.
 pub fn watch(folder: Path, process: ProcessId) {

@@ -21,11 +21,26 @@ claim before Launcher.replace(_, launched) {
   last turn.wait_for_turn(_, job) returned _ and job == launched
 }
 
-claim never uses programs except [Launcher.replace, exec.check_exists, ctrl_z.suspend]
+claim never uses programs except [
+  Launcher.replace,
+  exec.check_exists,
+  ctrl_z.suspend,
+  lookout.post,
+  lookout.detach,
+]
 
 // The line is only changed by these three, whose claims say that they hold the lock.
 claim never uses store.save except [store.ask, store.record_end, store.set_up]
-claim never uses files except [files.read, io.make_folders, store.lock, store.save, exec.replace]
+
+claim never uses files except [
+  files.read,
+  io.make_folders,
+  store.lock,
+  store.save,
+  exec.replace,
+  exec.run,
+  exec.start_detached,
+]
 
 // Nobody can be suspended by Ctrl-Z while they hold the lock, and so hold everybody else up.
 claim before io.lock(_) inside sockets.receive_signals { true }
@@ -38,14 +53,18 @@ data Options {
 }
 
 type Action =
-  | setup(Setup)                            // set the limit that every caller shares
-  | run(labels: Labels, command: cli.Rest)  // wait for a turn, and then run the command
-  | status                                  // show the bucket and the line
-  | lookout(pid: Pid, started: Int)         // record when a job ends (`run` starts this itself)
+  | setup(Setup)                              // set the limit that every caller shares
+  | run(labels: Labels, command: cli.Rest)    // wait for a turn, and then run the command
+  | status                                    // show the bucket and the line
+  | lookout(pid: Pid, started: Int, Lookout)  // record when a job ends (`run` starts this itself)
 
 data Setup {
   interval: Duration,  // the time that the printer needs for each label, such as 500ms
   burst: Labels,       // how many labels it can take at once
+}
+
+data Lookout {
+  detach: Bool,  // leave that to another process, and exit at once
 }
 
 Options is cli.Cli { dir as "--dir FOLDER", action as "COMMAND" }
@@ -112,6 +131,7 @@ fn run(folder: Path, labels: Labels, rest: [Text]) -> u8 {
   }
 
   turn.wait_for_turn(folder, job)
+  lookout.post(folder, job.process)
   turn.sleep_until(machine.tick_after_joining(job))
   match Launcher.replace(words, job) {
     :failed(reason) => cannot_run(program, reason)
@@ -125,6 +145,11 @@ fn show_status(folder: Path) -> u8 {
   census = machine.census(line.jobs())
   line.catch_up(now, census)
   io.write_stdout(report.status(line, now, census))
+  0
+}
+
+fn look_out(folder: Path, process: ProcessId, options: Lookout) -> u8 {
+  if options.detach { lookout.detach(folder, process) } else { lookout.watch(folder, process) }
   0
 }
 
@@ -143,10 +168,7 @@ fn main() -> u8 {
     :setup(setup) => set_up(folder, setup)
     :run(labels, command) => run(folder, labels, command.texts())
     :status => show_status(folder)
-    :lookout(pid, started) => {
-      lookout.watch(folder, ProcessId { pid, started })
-      0
-    }
+    :lookout(pid, started, how) => look_out(folder, ProcessId { pid, started }, how)
   } catch e {
     message = match e {
       store.Unusable(:not_set_up) => "no limit is set in {folder}, so run `label-pacer setup`"

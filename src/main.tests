@@ -1,4 +1,5 @@
 // These tests run the real main on a simulated machine. /proc and the print command are our fakes.
+import exec
 import io
 import json
 import sim
@@ -57,7 +58,13 @@ with Proc = FakeProc {}, Launcher = FakeLauncher {}
 fn uptime_ms() -> Int { Process.read_clock(:since_boot) / 1_000_000 }
 
 fn at_bench(scene: fn()) {
-  scenarios.run(main, autostart: false, settings: ["LABEL_PACER_DIR=bench"], scene)
+  scenarios.run(
+    main,
+    autostart: false,
+    settings: ["LABEL_PACER_DIR=bench"],
+    other_programs: _ => main(),
+    scene,
+  )
 }
 
 // The printer takes five labels at once, and then one a second. Its bucket starts empty.
@@ -319,20 +326,34 @@ test "a killed command frees the printer, but its labels stay spent" with scenar
   })
 }
 
-test "a lookout has the bucket refill from a command's end, though nobody is waiting"
-    with scenarios {
+test "the bucket refills from a command's end, though nobody is waiting" with scenarios {
   with_printer(() => {
     wait(1m)
-    job = queue("5 lp 30")
-    lookout = start_and_wait("lookout 4000001 500", 10s)
-    expect lookout.exit_code() is none and status().starts_with("0 of 5")
+    job = start_and_wait("run 5 lp 30", 10s)
+    expect status().starts_with("0 of 5")
     if each(false, true) { job.signal(:kill) }
     _ = job.wait_for_exit(1m)
     wait(2900ms)
     expect status() == idle_with(2)
     wait(200ms)
     expect status() == idle_with(3)
-    expect lookout.exit_code() == 0
+    wait(1m)
+    expect status() == idle_with(5)
+  })
+}
+
+test "a job prints without a lookout, and the next one finds its end" with scenarios {
+  with_printer(() => {
+    wait(1m)
+    exec.Exec.spawn.answer_next(:failed(:too_many))
+    result = run_command("run 5 lp 1")
+    expect result.exit_code == 0 and result.stderr == ""
+    wait(1m)
+    expect status() == idle_with(0)
+    start = uptime_ms()
+    expect seconds_let_go([queue("2 lp")], start) == [2]
+    wait(1m)
+    expect status() == idle_with(5)
   })
 }
 

@@ -125,11 +125,12 @@ def test_jobs_run_alone_and_in_order():
 
 def test_reused_number_does_not_block():
     set_up("reused", "1ms", 5)
-    holder = hold_printer()
+    holder = start_printing(1)
+    os.kill(the_lookout(holder), signal.SIGKILL)  # It would take the job off the line.
     holder.kill()
     holder.wait()
     with editing_line("reused") as line:
-        job = line.get("running") or line["waiting"][0]
+        job = line["running"]
         job["process"] = {"pid": 1, "started": job["process"]["started"] + 100}
     assert start(1, "true").wait(PATIENCE) == 0
 
@@ -213,6 +214,108 @@ def test_sleepers_leave_the_lock_free():
     waiters = [queue(1, "true"), queue(1, "true")]
     with lock("asleep"):
         assert [waiter.poll() for waiter in waiters] == [None, None]
+
+
+def start_printing(labels, script="echo; cat", **options):
+    """Starts a job, and waits for its command to print a line. It runs until its input is closed."""
+    pipes = {"stdin": subprocess.PIPE, "stdout": subprocess.PIPE}
+    process = start(labels, "sh", "-c", script, **pipes, **options)
+    assert process.stdout.readline() == b"\n"
+    return process
+
+
+def lookouts(process):
+    """The live processes that are watching for this one's end."""
+    found = []
+    for pid in filter(str.isdigit, os.listdir("/proc")):
+        with contextlib.suppress(OSError), open(f"/proc/{pid}/cmdline", "rb") as words:
+            if f"\0lookout\0{process.pid}\0".encode() in words.read():
+                found.append(int(pid))
+    return found
+
+
+def the_lookout(process):
+    wait_until(lambda: lookouts(process))
+    [lookout] = lookouts(process)
+    return lookout
+
+
+def empty_at(folder):
+    with open(f"{folder}/line.json") as file:
+        return json.load(file)["bucket"]["empty_at"]
+
+
+def test_end_is_seen_however_it_comes():
+    set_up("ends", "1ms", 5)
+    endings = [
+        lambda job: job.stdin.close(),
+        lambda job: job.kill(),  # It's left as a zombie.
+        lambda job: os.killpg(job.pid, signal.SIGKILL),
+        lambda job: os.killpg(job.pid, signal.SIGHUP),
+    ]
+    for end in endings:
+        job = start_printing(5, "echo; cat; exit 3", preexec_fn=as_shell_job)
+        the_lookout(job)
+        os.killpg(job.pid, signal.SIGTSTP)
+        time.sleep(0.1)
+        assert status().startswith("0 of 5") and pids_in_line() == [job.pid]
+        os.killpg(job.pid, signal.SIGCONT)
+
+        before = uptime_us()
+        end(job)
+        wait_until(lambda: not lookouts(job))
+        assert before <= empty_at("ends") <= uptime_us()
+        wait_until(lambda: status().startswith("5 of 5"))
+
+
+def test_end_is_not_put_off_by_a_held_lock():
+    set_up("held", "1ms", 5)
+    job = start_printing(5)
+    the_lookout(job)
+    with lock("held"):
+        before = uptime_us()
+        job.communicate(timeout=PATIENCE)
+        time.sleep(2)
+        released = uptime_us()
+    wait_until(lambda: not lookouts(job))
+    assert before <= empty_at("held") < released
+
+
+def test_unseen_end_counts_from_the_next_job():
+    set_up("unseen", "1ms", 5)
+    job = start_printing(5)
+    os.kill(the_lookout(job), signal.SIGKILL)
+    job.kill()
+    job.wait()
+    time.sleep(0.1)
+    assert status() == "0 of 5 labels available, and one more every 1ms\nnobody is in line\n"
+
+    before = uptime_us()
+    assert start(1, "true").wait(PATIENCE) == 0
+    assert empty_at("unseen") >= before + 1000
+    wait_until(lambda: status().startswith("5 of 5"))
+
+
+def test_lookout_holds_none_of_the_callers_streams():
+    set_up("streams", "1ms", 5)
+    reader, writer = os.pipe()
+    script = f"echo; exec >&- 2>&- {writer}>&-; read _"
+    pipes = {"stdin": subprocess.PIPE, "stdout": subprocess.PIPE, "stderr": subprocess.PIPE}
+    job = start(1, "bash", "-c", script, pass_fds=[writer], **pipes)
+    os.close(writer)
+
+    # Each stream ends when the command closes it, though the lookout is still there.
+    assert [job.stdout.read(), job.stderr.read(), os.read(reader, 1)] == [b"\n", b"", b""]
+    assert os.readlink(f"/proc/{the_lookout(job)}/fd/0") == "/dev/null"
+    os.close(reader)
+
+
+def test_lookout_finds_any_folder():
+    for folder in ["relative", "-", "--dash", "a b=c", os.fsdecode(b"\xff"), "relative/../up"]:
+        set_up(folder, "1ms", 5)
+        environment = {**os.environ, "LABEL_PACER_DIR": folder}
+        assert start(5, "sh", "-c", "cd /; sleep 0.01", env=environment).wait(PATIENCE) == 0
+        wait_until(lambda: status().startswith("5 of 5"))
 
 
 def test_wrapper_is_refused_just_if_the_running_command_started_it():
