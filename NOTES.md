@@ -26,6 +26,7 @@
 - A job ends when its own process does, even if that leaves others running in the background.
 - A command's end is never taken as earlier than it was, and on an unloaded machine at most 100ms later. If the lock is held then, the lookout stays until it's free, and a waiter that gets it first takes the end as that moment.
 - A job prints even if its lookout can't be started. Then, or if the job is killed before it has one, or the lookout is killed or can't save, or an older label-pacer started the command, the end counts from when the next job finds it. Until then `status` shows the bucket as held down. Neither `status` nor `setup` records an end.
+- A wrapper that adopts orphans, as a container's first process does, goes without a lookout, which would be its command's child. A caller that adopts orphans gets the lookout as it does any other.
 - A suspended waiter (Ctrl-Z) keeps its place, but others go past it until it's resumed. A suspended command keeps the printer. Ctrl-Z is put off while a wrapper holds the lock, and may have to be pressed again if it comes in the very instant that the job is let go. SIGSTOP and SIGTTIN can't be put off, and a wrapper that they catch holding it holds everybody up until it's resumed or killed. The others say so after 10 seconds.
 - A command gets the variable `LABEL_PACER_JOB`, which lists its job and those that it's inside. Variables that begin with `STET_` and ambient capabilities (as from systemd's `AmbientCapabilities=`) aren't passed on. If the caller ignores SIGXFSZ or SIGCHLD, the command doesn't, and a standard stream that the caller closed is open again.
 - A wrapper inside a running job on the same printer is refused, where it would wait for itself, even with jobs on other printers in between. It's inside if its `LABEL_PACER_JOB` lists that job, or if it descends from that job's command. What a script started before it became the wrapper, by `exec`, isn't inside. So that the two can be told apart, a command starts up to 10ms late.

@@ -1,10 +1,10 @@
 // A wrapper becomes its command, and so can't see that end. A lookout does, so that the bucket
 // refills from then even if no job is waiting.
 import error
-import exec { any_argument }
+import exec { Exec, any_argument }
 import tasks
 import ./ctrl_z
-import ./line { ProcessId }
+import ./line { Pid, ProcessId }
 import ./machine
 import ./store
 import ./turn
@@ -21,16 +21,28 @@ const apart = exec.Start { group: :new_session, input: :discard, output: :discar
 pub fn post(folder: Path, own: ProcessId) {
   command: Command =
     "/proc/self/exe --dir={any_argument(folder)} lookout --detach {own.pid} {own.started}"
-  _ = exec.run(command, apart) catch _ { return }
+  report = exec.run(command, exec.Start { ..apart, output: :pipe }) catch _ { return }
+  if report.output_if_ok()?.trim().to_int() is some(number)
+      and Pid.of(number) is some(lookout)
+      and machine.parent_of(lookout) == own.pid {
+    dismiss(lookout)
+  }
 }
 
-// The go-between's work.
+// A process that adopts orphans, as a container's first does, gets its own lookout back as a child.
+// A command that waited for all its children would then never end, so it goes without one.
+fn dismiss(lookout: Pid) {
+  _ = Exec.adopt_orphans()  // It does already, but `take_adopted` has to be told.
+  if Exec.take_adopted(lookout) is :ok(child) { _ = exec.stop(child, :kill, 0s) }
+}
+
+// The go-between's work. It prints the lookout's number.
 pub fn detach(folder: Path, process: ProcessId) {
   command: Command =
     "/proc/self/exe --dir={any_argument(folder)} lookout {process.pid} {process.started}"
-  if exec.start_detached(command, apart) is not :started(_) {
-    fail error.other("the lookout couldn't be started")
-  }
+  :started(lookout) =
+    exec.start_detached(command, apart) else fail error.other("the lookout couldn't be started")
+  Console.print("{Exec.pid(lookout)}")
 }
 
 // Waits for the process to end, and puts that on record.

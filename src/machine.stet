@@ -85,6 +85,8 @@ pub fn this_process() -> ProcessId {
   ProcessId { pid, started: stat.started }
 }
 
+pub fn parent_of(pid: Pid) -> Pid? { stat_of(pid)?.parent }
+
 // /proc gives start times in ticks since the boot, of this many microseconds each.
 const tick = 10_000
 

@@ -1,6 +1,7 @@
 #!/usr/bin/env python3
 """Runs crowds of the built wrapper, $PROGRAM, against the real kernel, and kills some of them."""
 import contextlib
+import ctypes
 import fcntl
 import itertools
 import json
@@ -308,6 +309,21 @@ def test_lookout_holds_none_of_the_callers_streams():
     assert [job.stdout.read(), job.stderr.read(), os.read(reader, 1)] == [b"\n", b"", b""]
     assert os.readlink(f"/proc/{the_lookout(job)}/fd/0") == "/dev/null"
     os.close(reader)
+
+
+def adopt_orphans():
+    """Has a new process adopt its descendants' orphans, as a container's first process does."""
+    set_child_subreaper = 36
+    assert ctypes.CDLL(None).prctl(set_child_subreaper, 1, 0, 0, 0) == 0
+
+
+def test_command_that_adopts_orphans_has_no_extra_child():
+    set_up("adopter", "1ms", 5)
+    script = 'read -r children < /proc/$$/task/$$/children; echo "[$children]"'
+    pipes = {"stdout": subprocess.PIPE, "stderr": subprocess.STDOUT}
+    job = start(1, "sh", "-c", script, preexec_fn=adopt_orphans, **pipes)
+    assert job.communicate(timeout=PATIENCE)[0] == b"[]\n"
+    assert job.returncode == 0 and not lookouts(job)
 
 
 def test_lookout_finds_any_folder():
