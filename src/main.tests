@@ -199,6 +199,37 @@ test "a job waits for the labels that a slow one may have sent as it ended" with
   })
 }
 
+type Batch = Int where 1 <= it <= 5
+type Seconds = Int where 0 <= it <= 7
+
+// The model is a bucket that's filled a millisecond at a time. A label is 1,000 drops.
+test "jobs that queue or come to an idle bench go when a plain bucket would let them" (
+  plan: [(Seconds, Batch, Seconds); 5],
+) with scenarios {
+  var clock = uptime_ms(), drops = 0
+  with_printer(() => {
+    jobs = plan[..].map(((pause, labels, seconds)) => {
+      wait(pause * 1s + 100ms)
+      (uptime_ms(), start_command("run {labels} lp {seconds}"))
+    })
+
+    for index, (_, labels, seconds) in plan {
+      (arrived, job) = jobs[index]
+      started = ms_let_go(job)
+      var could_go_for = 0
+      for now in clock..started {
+        if now >= arrived and drops >= labels * 1000 { could_go_for += 1 }
+        drops = min(drops + 1, 5000)
+      }
+
+      expect drops >= labels * 1000 and could_go_for <= 100
+      drops -= labels * 1000
+      for _ in 0..seconds * 1000 { drops = min(drops + 1, (5 - labels) * 1000) }
+      clock = started + seconds * 1000
+    }
+  })
+}
+
 test "a big batch gets its turn while small ones keep coming" with scenarios {
   start = uptime_ms()
   with_printer(() => {
@@ -456,6 +487,25 @@ test "whatever fails among several callers, the pace holds and the line moves on
     // The bucket began empty, and each job took four seconds' worth.
     times = results.filter_map(result => result.stdout.trim().to_int()).sorted()
     for index, time in times { expect time - start >= 4000 * (index + 1) }
+  })
+}
+
+test "whatever fails around a slow command, the next job waits for its labels" with scenarios {
+  with_printer(() => {
+    wait(5s)
+    slow = simulate(() => {
+      result = run_command("run 5 lp 1")
+      wait(100ms)  // The lookout records the end meanwhile.
+      result
+    })
+
+    next = ms_let_go(queue("2 lp"))
+    if slow.exit_code == 0 and slow.stdout.trim().to_int() is some(started) {
+      expect next >= started + 1000 + 2000
+    }
+
+    wait(1m)
+    expect status() == idle_with(5)
   })
 }
 
