@@ -1,6 +1,6 @@
 # label-pacer
 
-Makes unrelated print commands share one speed limit, on Linux. Put it in front of each command that feeds a label printer, and say how many labels are coming. The commands then run one at a time, in the order that they joined the line, and start no faster than the printer can take their labels. There's no daemon.
+Makes unrelated print commands share one speed limit, on Linux. Put it in front of each command that feeds a label printer, and say how many labels are coming. The commands then run one at a time, in the order that they joined the line, and no faster than the printer can take their labels. There's no daemon, and nothing keeps running once the jobs have ended.
 
 Build it with `stet build`, and install tmp/main as `label-pacer`, or use `stet release` for one to ship.
 
@@ -40,20 +40,23 @@ Just before it becomes the command, a wrapper leaves a *lookout*, which `ps` sho
 
 ## What's proved, and what's tested
 Proved of the decision, given what the clock and /proc say (src/line.stet and src/promises.stet):
-- Under one limit, any run of requests, with any restarts among them, gets no more than the burst plus one label for each interval that the machine was up.
+- Under one limit, any run of requests, with any restarts and recorded ends among them, gets no more than the burst plus one label for each interval that the machine was up.
+- The printer gets no more than that either, whenever each command sends its labels between its start and its end, so long as no end is reported as earlier than it was. If a batch that's already running is larger than a lowered burst, it takes the burst's place in that bound.
+- While a command runs, the bucket holds no more than the burst less its labels, or nothing if there's no room. An end neither gives labels nor takes any, and the bucket fills to the burst from then on. The count that's worked out for `status` is the one that a job would find.
 - Changing the limit makes no labels. A different one starts with an empty bucket, even straight after a restart. Over any run of setups and requests, the labels, each at the interval then in force, take no longer than the first burst plus the time that the machine was up.
 - A job goes exactly when no command is still running, everybody ahead of it is dead or suspended, and the bucket has its labels. No job gets the printer in any other way.
 - Live waiters keep their order, and a newcomer goes behind them. A change of limit keeps the running job and the waiters. While a waiter is alive and awake, only those ahead of it can go, and only a job that goes takes labels, so later ones can't take what a big batch is waiting for.
 
-Proved of the program around it (src/store.stet, src/machine.stet, src/turn.stet, src/ctrl_z.stet and src/main.stet):
+Proved of the program around it (src/store.stet, src/machine.stet, src/turn.stet, src/lookout.stet, src/ctrl_z.stet and src/main.stet):
 - No command is started until the decision has let its job go, and a line that shows it as running has been saved.
-- The decision is given the line that was loaded, a reading of the time since the boot that was taken after the load, and a census of all that line's jobs. The census counts a job as dead only if its entry in /proc was reported missing or forbidden, or was read as having ended or as having another start time.
+- The decision is given the line that was loaded, a reading of the time since the boot that was taken after the load and the census, and that census, of all that line's jobs. The census counts a job as dead only if its entry in /proc was reported missing or forbidden, or was read as having ended or as having another start time.
 - What's saved is just the line that the decision left, with the bucket that paid, and an answer isn't given until any change is saved. `setup` likewise saves the loaded line with the limit set on it, and starts a new one, with an empty bucket, only if the file is missing or damaged. A line that's been written as JSON reads back the same.
-- Only those two save the file, and each holds one exclusive lock from before its load until after its save. That lock is only taken inside a call that catches Ctrl-Z.
+- A lookout records an end only for a process that it found gone, and with a time that it read afterward. It saves the loaded line with just that end on it.
+- Only those three save the file, and each holds one exclusive lock from before its load until after its save. That lock is only taken inside a call that catches Ctrl-Z.
 
 These proofs say what happens if a call succeeds, and not that it does, or that a wait ends. They stop at the calls to the system, and take Stet's own claims about locks, saves and JSON as given. So the rest is only tested:
-- On a simulated machine: that the lock keeps callers apart, `setup` among them; that waiters wake up and get their turn; kills, power cuts and disk failures during a save; changes of the date; a file from an earlier boot; reading the command line; parsing /proc; and what `status` prints.
-- With the built program: that the boot id and the clock are the kernel's; zombies, suspended waiters and a reused process number; that Ctrl-Z leaves the lock free; 200 callers at once, with some killed; refusing a wrapper just if it's inside a running job; and passing on arguments, input, variables, signal settings and exit status.
+- On a simulated machine: that the lock keeps callers apart, `setup` among them; that waiters wake up and get their turn; that a lookout is left for the right job, and an end is taken as at most 100ms late; kills, power cuts and disk failures during a save; changes of the date; a file from an earlier boot; reading the command line; parsing /proc; and what `status` prints.
+- With the built program: that the boot id and the clock are the kernel's; zombies, suspended waiters and a reused process number; that Ctrl-Z leaves the lock free; 200 callers at once, with some killed; that a lookout outlives a kill of the job's group, is no child of the command, holds none of its streams, and exits; refusing a wrapper just if it's inside a running job; and passing on arguments, input, variables, signal settings and exit status.
 
 Checked at run time: the ranges of the numbers on the command line and in line.json, and any arithmetic or index that the compiler couldn't prove safe.
 

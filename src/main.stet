@@ -42,6 +42,9 @@ claim never uses files except [
   exec.start_detached,
 ]
 
+// Apart from the next job, only a lookout that has seen it says that a command has ended.
+claim never uses store.record_end except [lookout.watch]
+
 // Nobody can be suspended by Ctrl-Z while they hold the lock, and so hold everybody else up.
 claim before io.lock(_) inside sockets.receive_signals { true }
 claim before sockets.receive_signals(caught, _) { caught.has(:tstp) }

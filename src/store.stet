@@ -110,6 +110,7 @@ pub fn ask(folder: Path, job: Job) -> Answer {
 
   // A command that's found gone counts as ending at this reading, so that has to come afterward.
   claim before machine.now() { load returned _ and machine.census returned _ }
+  claim machine.census.calls.size <= 1
 
   // There's one decision. It's given the line that was loaded, this job, the clock's reading, and
   // the census of that line's jobs.
