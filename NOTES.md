@@ -2,15 +2,9 @@
 
 ## Open questions
 - **Does any print command need an ignored SIGCHLD passed on?** It isn't, which falls short of rule 6, and wasn't on the list that the owner accepted. Stet's runtime resets that signal, before `main`, in any program that can start a child, and the lookout is one. Such a command's children stay as zombies until it waits for them or ends. `label-pacer run 1 env --ignore-signal=CHLD lp` puts it back. Passing it on would take a launcher that isn't written in Stet.
-- **Is it right to refuse a batch that's larger than the bucket?** SPEC.md leaves that to the builder. The wrapper can't split somebody else's command, and letting the batch through whole would rush the printer, so it's refused at once, and the caller has to split it.
-- **Should a job be allowed to wait for a second printer?** It is today. But if a job on A wraps one on B while another on B wraps one on A, each waits for the other, and both lines stand still until one is killed. Refusing every nested wrapper would prevent that, and would also stop scripts that work now.
-- **Should a job have a time limit?** It has none, so a command that hangs stops the line until it's killed. That includes one that waits for a wrapper behind it, as in `label-pacer run 1 a | label-pacer run 1 b` or `b < <(label-pacer run 1 a)`, and one that waits for a nested wrapper that has lost both its parent and its variables. A limit would end all of these, and the deadlock above, but could cut a slow print short.
-- **Should `setup` replace a damaged line.json while a command is running?** It does, since it can't tell, and the next job may then overlap that command. The alternative is a second record of the running job.
-- **Should a process that /proc hides count as dead?** It does, so under `hidepid` different users' commands may overlap. Counting it as alive would let a reused process number block the line.
-- **Does any print command need what Stet's runtime doesn't pass on?** That's listed below. Passing on all of it would take a launcher that isn't written in Stet.
 
 ## Rules that must always hold
-1. **The printer is never rushed.** In any stretch of time under one limit, all callers together are let go with no more than the burst, plus one label for each interval that has passed. The printer gets no more than that either, whenever each command sends its labels between its start and its end.
+1. **The printer is never rushed.** In any stretch of time under one limit, all callers together are let go with no more than the burst, plus one label for each interval that has passed. The printer gets no more than that either, whenever each command sends its labels between its start and its end. The limits of that are below: a lowered burst, a damaged file and a hidden process.
 2. **Changing the clock or restarting the machine gives nobody extra labels.**
 3. **A killed job never holds up the line,** even if its process number is reused, or it died while saving.
 4. **Nobody jumps the queue,** so a big batch gets its turn however many small ones keep coming.
@@ -21,7 +15,9 @@
 - Wrappers that start at almost the same moment join the line in whichever order they get the lock.
 - The bucket starts empty after the first `setup`, and after one that changes the limit. Repeating the same limit changes nothing.
 - An interval is from 1us to 24h, and a batch or a burst is from 1 to 1,000,000 labels.
-- A waiter whose batch no longer fits a lowered burst is refused.
+- A command that declares more labels than the burst is refused at once, and so is a waiter whose batch no longer fits a lowered burst. One that's already running carries on, and may still send its whole batch.
+- A running command has no time limit, since cutting a print short is worse than a wait. A job that hangs stops the line until it's killed. That includes one that waits for a wrapper behind it, as in `label-pacer run 1 a | label-pacer run 1 b` or `b < <(label-pacer run 1 a)`, or for a nested wrapper that has lost both its parent and its variables.
+- A job may wait for a second printer. If a job on A wraps one on B while another on B wraps one on A, both lines stand still until one is killed.
 - Labels aren't given back if the command fails or is killed, since some may have printed. A command that's missing or isn't executable is refused before it joins the line.
 - A job ends when its own process does, even if that leaves others running in the background.
 - A command's end is never taken as earlier than it was, and on an unloaded machine at most 100ms later. If the lock is held then, the lookout stays until it's free, and a waiter that gets it first takes the end as that moment.
@@ -30,6 +26,6 @@
 - A suspended waiter (Ctrl-Z) keeps its place, but others go past it until it's resumed. A suspended command keeps the printer. Ctrl-Z is put off while a wrapper holds the lock, and may have to be pressed again if it comes in the very instant that the job is let go. SIGSTOP and SIGTTIN can't be put off, and a wrapper that they catch holding it holds everybody up until it's resumed or killed. The others say so after 10 seconds.
 - A command gets the variable `LABEL_PACER_JOB`, which lists its job and those that it's inside. Variables that begin with `STET_` and ambient capabilities (as from systemd's `AmbientCapabilities=`) aren't passed on. If the caller ignores SIGXFSZ or SIGCHLD, the command doesn't, and a standard stream that the caller closed is open again.
 - A wrapper inside a running job on the same printer is refused, where it would wait for itself, even with jobs on other printers in between. It's inside if its `LABEL_PACER_JOB` lists that job, or if it descends from that job's command. What a script started before it became the wrapper, by `exec`, isn't inside. So that the two can be told apart, a command starts up to 10ms late.
-- If line.json is missing or damaged, jobs are refused until `setup` is run again. That starts a new line, which doesn't know of a command that's still running.
-- A process that /proc hides counts as dead. The pace still holds then, but the order doesn't, and commands may overlap.
+- If line.json is missing or damaged, jobs are refused until `setup` is run again. That replaces the file even though a command may be running. The new line doesn't know of that command, so it leaves no room for its labels, and the next job may overlap it.
+- A process that /proc hides counts as dead. Jobs are still let go at the pace then, but the order doesn't hold, commands may overlap, and a hidden command's labels stop counting before it has ended.
 - `status` shows a job's program and not its arguments, which may hold a customer's address. AGE is the time since it joined the line.
