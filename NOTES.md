@@ -1,7 +1,7 @@
 # Notes
 
 ## Open questions
-- **Does any print command need an ignored SIGCHLD passed on?** It isn't, which falls short of rule 6, and wasn't on the list that the owner accepted. Stet's runtime resets that signal, before `main`, in any program that can start a child, and the lookout is one. Such a command's children stay as zombies until it waits for them or ends. `label-pacer run 1 env --ignore-signal=CHLD lp` puts it back. Passing it on would take a launcher that isn't written in Stet.
+- **Should Ctrl-C on `feed` also end a shell loop around it?** `feed` exits with 130, as the ticket has it for a piece that's killed, and doesn't die of the signal itself. So in a script, bash goes on with `for f in *.zpl; do label-pacer feed lp < $f; done` unless `|| break` follows the `feed`.
 
 ## Rules that must always hold
 1. **The printer is never rushed.** In any stretch of time under one limit, all callers together are let go with no more than the burst, plus one label for each interval that has passed. The printer gets no more than that either, whenever each command sends its labels between its start and its end. The limits of that are below: a lowered burst, a damaged file and a hidden process.
@@ -10,6 +10,8 @@
 4. **Nobody jumps the queue,** so a big batch gets its turn however many small ones keep coming.
 5. **Commands run one at a time, and only once their labels are on record.**
 6. **My command behaves as it does without the wrapper:** the same arguments, input, output and exit status.
+7. **The pieces that `feed` sends, joined in order, are exactly my input from the chosen label until the batch ends or stops.** No label is lost, repeated or divided between pieces, and each piece pays for all of its copies.
+8. **Feeding never rushes the printer, jumps the queue or overlaps another command.** Each piece is an ordinary job, under all of these rules.
 
 ## Other rules that a user would notice
 - Wrappers that start at almost the same moment join the line in whichever order they get the lock.
@@ -29,3 +31,9 @@
 - If line.json is missing or damaged, jobs are refused until `setup` is run again. That replaces the file even though a command may be running. The new line doesn't know of that command, so it leaves no room for its labels, and the next job may overlap it.
 - A process that /proc hides counts as dead. Jobs are still let go at the pace then, but the order doesn't hold, commands may overlap, and a hidden command's labels stop counting before it has ended.
 - `status` shows a job's program and not its arguments, which may hold a customer's address. AGE is the time since it joined the line.
+- `feed` refuses a missing command, a folder that isn't set up and a call from inside the running job before it reads its input. The rest is judged by the burst as it is once the input has ended, which also fixes the size of the pieces.
+- A second `^XA` inside a label starts nothing, and `^XZ` or `^PQ` outside one counts for nothing.
+- A piece reaches its command as a private file with no name, on the disk of the printer's folder, so that it's whole even if `feed` is killed. If there's no room for it, the batch stops with 125.
+- Whatever stops a batch once it has begun, such as a damaged line.json or a command that has gone missing, gives `run`'s exit code for that, and the line that says where to go on. `feed` can't tell whether the command left its own last line unfinished.
+- After Ctrl-C, a waiting piece leaves the line, and `feed` waits for a running one to end. If that fails, `feed` exits with its status. If it succeeds, `feed` names the next label and exits with 130, or with 0 if there's none. SIGINT isn't passed on if it's sent to `feed` alone, and does nothing if the caller ignores it. While `feed` is still reading, Ctrl-C just ends it, with nothing sent.
+- A piece counts as running from its last look at `feed`, an instant before its command starts. One that's called off between paying and then doesn't get its labels back.
