@@ -1,6 +1,7 @@
 // Runs the caller's command in this very process. It therefore has the caller's streams and
 // signals, its exit status is ours, and /proc shows the job as alive for just as long as it runs.
-import exec
+import exec { Exec }
+import io
 import system
 import ./line { Job }
 
@@ -22,8 +23,8 @@ pub port Launcher {
   // Says why the command couldn't be started, if that can be told without trying.
   check(words: Words) within forever -> found | failed(system.FsError)
 
-  // Only returns if the command couldn't be started.
-  replace(words: Words, job: Job) within forever -> failed(system.FsError)
+  // Only returns if the command couldn't be started. It reads `input`, or else our standard input.
+  replace(words: Words, job: Job, input: read io.File?) within forever -> failed(system.FsError)
 }
 
 default Launcher = ThisProcess {}
@@ -36,11 +37,18 @@ ThisProcess is Launcher {
     :found
   }
 
-  fn replace(self, words: Words, job: Job) -> Launcher.replace {
+  fn replace(self, words: Words, job: Job, input: read io.File?) -> Launcher.replace {
     marks = inherited_marks() + [mark(job)]
-    options = exec.Start {
+    var options = exec.Start {
       passes_inherited_fds: true,
       env: [exec.Variable { name: "LABEL_PACER_JOB", value: marks.join(" ") }],
+    }
+
+    if input is some(file) {
+      match Exec.from_file(file.handle, 0) {
+        :ok(stream) => options.input = :conn(stream.into_id())
+        :failed(reason) => return :failed(reason)
+      }
     }
 
     reason = exec.replace(exec.any_program(words[0], words[1..]), options)

@@ -8,6 +8,7 @@ import sockets
 import system
 import ./bucket { Interval, Labels, Limit }
 import ./ctrl_z
+import ./handover
 import ./launch { Launcher, Words }
 import ./line { Job, Pid, ProcessId }
 import ./lookout
@@ -40,6 +41,7 @@ claim never uses files except [
   exec.replace,
   exec.run,
   exec.start_detached,
+  handover.receive,
 ]
 
 // Apart from the next job, only a lookout that has seen it says that a command has ended.
@@ -56,10 +58,11 @@ data Options {
 }
 
 type Action =
-  | setup(Setup)                              // set the limit that every caller shares
-  | run(labels: Labels, command: cli.Rest)    // wait for a turn, and then run the command
-  | status                                    // show the bucket and the line
+  | setup(Setup)  // set the limit that every caller shares
+  | run(labels: Labels, command: cli.Rest)  // wait for a turn, and then run the command
+  | status  // show the bucket and the line
   | lookout(pid: Pid, started: Int, Lookout)  // record when a job ends (`run` starts this itself)
+  | piece(copies: Labels, command: cli.Rest, Piece)  // run a piece (`feed` starts this itself)
 
 data Setup {
   interval: Duration,  // the time that the printer needs for each label, such as 500ms
@@ -70,11 +73,18 @@ data Lookout {
   detach: Bool,  // leave that to another process, and exit at once
 }
 
+data Piece {
+  size: Size,  // how many bytes to read
+}
+
 Options is cli.Cli { dir as "--dir FOLDER", action as "COMMAND" }
 Setup is cli.Cli { interval as "--interval TIME", burst as "--burst LABELS" }
 
 // As with env and timeout, our own failures use a code that print commands seldom do.
 const pacer_failed: u8 = 125
+
+// What a shell reports for Ctrl-C.
+const interrupted: u8 = 130
 
 fn complain(exit_code: u8, message: Str) -> u8 {
   io.report(exit_code, "label-pacer: {system.unquoted_line(message)}")
@@ -104,8 +114,31 @@ fn is_inside_running_job(folder: Path, pid: Pid) -> Bool {
   launch.is_part_of(outer) or machine.descends_from(pid, outer)
 }
 
-// Doesn't return if the command starts.
-fn run(folder: Path, labels: Labels, rest: [Text]) -> u8 {
+// A mistyped command shouldn't wait in line, or use up labels. This returns the exit code for one.
+fn refuse_command(words: Words) -> u8? {
+  match Launcher.check(words) {
+    :found => none
+    :failed(reason) => cannot_run(words[0], reason)
+    :timed_out | :canceled | :malformed => complain(pacer_failed, "couldn't look for {words[0]}")
+  }
+}
+
+// A job that we're inside can't end until we do, so waiting for it would block the line for good.
+fn refuse_nesting(folder: Path, pid: Pid) {
+  if is_inside_running_job(folder, pid) {
+    fail error.other("this is inside a job that has the printer, and can't wait for it")
+  }
+}
+
+// Returns once the job's command may start.
+fn take_printer(folder: Path, job: Job) {
+  turn.wait_for_turn(folder, job)
+  lookout.post(folder, job.process)
+  turn.sleep_until(machine.tick_after_joining(job))
+}
+
+// Doesn't return if the command starts. Its input is the piece, if there is one.
+fn run(folder: Path, labels: Labels, rest: [Text], piece: read io.File? = none) -> u8 {
   // The job is this very process, and asks this printer for all the labels that it was told of.
   claim before turn.wait_for_turn(printer, job) {
     printer == folder and job.labels == labels and last machine.this_process() returned job.process
@@ -113,32 +146,26 @@ fn run(folder: Path, labels: Labels, rest: [Text]) -> u8 {
 
   words = Words.of(copy if rest.first() == "--" { rest[1..] } else { rest })
     else return complain(pacer_failed, "a command has to follow the number of labels")
+  if refuse_command(words) is some(exit_code) { return exit_code }
+
   program = words[0]
-
-  // A mistyped command shouldn't wait in line, or use up labels.
-  match Launcher.check(words) {
-    :found => {}
-    :failed(reason) => return cannot_run(program, reason)
-    :timed_out | :canceled | :malformed =>
-      return complain(pacer_failed, "couldn't look for {program}")
-  }
-
   job = Job { process: machine.this_process(), labels, program, joined: machine.now().uptime }
-
-  // A job that we're inside can't end until we do, so waiting for it would block the line for good.
-  if is_inside_running_job(folder, job.process.pid) {
-    return complain(
-      pacer_failed,
-      "this is inside a job that has the printer, and can't wait for it",
-    )
+  refuse_nesting(folder, job.process.pid)
+  if piece is not none {
+    handover.while_wanted(() => take_printer(folder, job))
+  } else {
+    take_printer(folder, job)
   }
 
-  turn.wait_for_turn(folder, job)
-  lookout.post(folder, job.process)
-  turn.sleep_until(machine.tick_after_joining(job))
-  match Launcher.replace(words, job) {
+  match Launcher.replace(words, job, piece) {
     :failed(reason) => cannot_run(program, reason)
     :timed_out | :canceled | :malformed => complain(pacer_failed, "{program} wasn't started")
+  }
+}
+
+fn run_piece(folder: Path, size: Size, copies: Labels, rest: [Text]) -> u8 {
+  run(folder, copies, rest, handover.receive(folder, size)) catch turn.TooLarge(piece) {
+    complain(pacer_failed, "the burst is now {piece.burst}, so a piece of {copies} no longer fits")
   }
 }
 
@@ -170,6 +197,7 @@ fn main() -> u8 {
   match options.action {
     :setup(setup) => set_up(folder, setup)
     :run(labels, command) => run(folder, labels, command.texts())
+    :piece(copies, command, piece) => run_piece(folder, piece.size, copies, command.texts())
     :status => show_status(folder)
     :lookout(pid, started, how) => look_out(folder, ProcessId { pid, started }, how)
   } catch e {
@@ -177,6 +205,7 @@ fn main() -> u8 {
       store.Unusable(:not_set_up) => "no limit is set in {folder}, so run `label-pacer setup`"
       store.Unusable(:damaged) => "{folder}/line.json is damaged, so run `label-pacer setup` again"
       turn.TooLarge(batch) => "{batch.labels} labels are too many at once, so split them into batches of up to {batch.burst}"
+      handover.CalledOff(_) => return interrupted
       io.Error(cause) => "{cause}"
       error.Error(cause) => "{cause}"
     }

@@ -38,7 +38,8 @@ FakeProc is Proc {
   }
 }
 
-// `lp SECONDS` prints the uptime in milliseconds, and takes that long.
+// `lp SECONDS` prints the uptime in milliseconds, and takes that long. If it's given a piece, it
+// prints that first, on the same line.
 data FakeLauncher {}
 
 FakeLauncher is Launcher {
@@ -46,8 +47,14 @@ FakeLauncher is Launcher {
     if words[0] == "lp" { :found } else { :failed(:missing) }
   }
 
-  fn replace(self, words: Words, _job: Job) -> Launcher.replace {
-    Console.print("{uptime_ms()}")
+  fn replace(self, words: Words, _job: Job, input: read io.File?) -> Launcher.replace {
+    piece = if input is some(file) {
+      file.read_all() catch e { return :failed(:other) }
+    } else {
+      []
+    }
+
+    Console.print("{piece.utf8_lossy()}{uptime_ms()}")
     _ = tasks.sleep(1s * (words.get(1)?.to_int() else 0))
     tasks.quit(0)
   }
@@ -530,5 +537,33 @@ test "a setup and a job that overlap don't write over each other" with scenarios
     expect processes[first].wait_for_exit(1m) == 0
     expect status().contains("running")
     expect seconds_let_go([queue("5 lp")], start)[0] >= 30
+  })
+}
+
+// Starts a piece's wrapper as `feed` does, and gives it the first `sent` bytes of its label.
+fn start_piece(copies: Int, sent: Int = 6) -> HostProcess {
+  piece = start_command("piece --size 6 {copies} lp")
+  piece.type_text("^XA^XZ"[..sent])
+  wait(100ms)
+  piece
+}
+
+test "a piece waits for its copies, and is its command's input" with scenarios {
+  with_printer(() => {
+    piece = start_piece(3)
+    expect status().ends_with("4000001       3   0s  lp\n")
+    expect piece.wait_for_exit(1m) == 0
+    expect piece.stdout().starts_with("^XA^XZ30")
+  })
+}
+
+test "a piece that's called off leaves at once, and costs nothing" with scenarios {
+  with_printer(() => {
+    wait(2s)
+    piece = start_piece(5, sent: each(0, 3, 6))
+    piece.close_input()
+    expect piece.wait_for_exit(10ms) == 130
+    expect piece.stdout() == "" and piece.stderr() == ""
+    expect status() == idle_with(2)
   })
 }
