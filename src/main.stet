@@ -6,8 +6,11 @@ import io
 import settings
 import sockets
 import system
+import ./batch
 import ./bucket { Interval, Labels, Limit }
 import ./ctrl_z
+import ./exit { complain, interrupted, pacer_failed }
+import ./feed
 import ./handover
 import ./launch { Launcher, Words }
 import ./line { Job, Pid, ProcessId }
@@ -16,6 +19,7 @@ import ./machine
 import ./report
 import ./store
 import ./turn
+import ./zpl
 
 // No command is started until its job has been let go.
 claim before Launcher.replace(_, launched) {
@@ -28,6 +32,7 @@ claim never uses programs except [
   ctrl_z.suspend,
   lookout.post,
   lookout.detach,
+  feed.send,
 ]
 
 // The line is only changed by these three, whose claims say that they hold the lock.
@@ -60,6 +65,7 @@ data Options {
 type Action =
   | setup(Setup)  // set the limit that every caller shares
   | run(labels: Labels, command: cli.Rest)  // wait for a turn, and then run the command
+  | feed(program: Text, arguments: cli.Rest, Feed)  // send the input's ZPL labels in paced pieces
   | status  // show the bucket and the line
   | lookout(pid: Pid, started: Int, Lookout)  // record when a job ends (`run` starts this itself)
   | piece(copies: Labels, command: cli.Rest, Piece)  // run a piece (`feed` starts this itself)
@@ -67,6 +73,11 @@ type Action =
 data Setup {
   interval: Duration,  // the time that the printer needs for each label, such as 500ms
   burst: Labels,       // how many labels it can take at once
+}
+
+data Feed {
+  piece: Labels?,  // the most copies in a piece (else half the burst)
+  from: Int = 1,   // the first label to send
 }
 
 data Lookout {
@@ -79,16 +90,7 @@ data Piece {
 
 Options is cli.Cli { dir as "--dir FOLDER", action as "COMMAND" }
 Setup is cli.Cli { interval as "--interval TIME", burst as "--burst LABELS" }
-
-// As with env and timeout, our own failures use a code that print commands seldom do.
-const pacer_failed: u8 = 125
-
-// What a shell reports for Ctrl-C.
-const interrupted: u8 = 130
-
-fn complain(exit_code: u8, message: Str) -> u8 {
-  io.report(exit_code, "label-pacer: {system.unquoted_line(message)}")
-}
+Feed is cli.Cli { piece as "--piece N", from as "--from N" }
 
 fn set_up(folder: Path, options: Setup) -> u8 {
   interval = Interval.of(options.interval.micros())
@@ -169,6 +171,18 @@ fn run_piece(folder: Path, size: Size, copies: Labels, rest: [Text]) -> u8 {
   }
 }
 
+fn feed_input(folder: Path, words: Words, options: Feed) -> u8 {
+  if refuse_command(words) is some(exit_code) { return exit_code }
+  refuse_nesting(folder, machine.this_process().pid)
+
+  input = io.read_stdin(zpl.max_input_bytes) catch io.Error { reason: :too_large, .. } {
+    return complain(pacer_failed, "the input is too large, at over {zpl.max_input_bytes >> 20} MiB")
+  }
+
+  burst = store.load(folder).bucket.limit.burst
+  feed.send_batch(folder, words, batch.Batch.new(input, burst, options.piece, options.from))
+}
+
 fn show_status(folder: Path) -> u8 {
   var line = store.load(folder)
   now = machine.now()
@@ -198,13 +212,22 @@ fn main() -> u8 {
     :setup(setup) => set_up(folder, setup)
     :run(labels, command) => run(folder, labels, command.texts())
     :piece(copies, command, piece) => run_piece(folder, piece.size, copies, command.texts())
+    :feed(program, arguments, how) => feed_input(folder, [program] + arguments.texts(), how)
     :status => show_status(folder)
     :lookout(pid, started, how) => look_out(folder, ProcessId { pid, started }, how)
   } catch e {
     message = match e {
       store.Unusable(:not_set_up) => "no limit is set in {folder}, so run `label-pacer setup`"
       store.Unusable(:damaged) => "{folder}/line.json is damaged, so run `label-pacer setup` again"
-      turn.TooLarge(batch) => "{batch.labels} labels are too many at once, so split them into batches of up to {batch.burst}"
+      turn.TooLarge(job) => "{job.labels} labels are too many at once, so split them into batches of up to {job.burst}, or use `label-pacer feed`"
+      zpl.Unfinished(label) =>
+        "label {label.number} has no ^XZ, so the input may have been cut short"
+      batch.Refusal(:no_label) => "the input has no label, which would start with ^XA"
+      batch.Refusal(:no_such_label(total)) => "--from has to be a label's number, from 1 to {total}"
+      batch.Refusal(:piece_too_large(burst)) =>
+        "--piece has to be from 1 to the burst, which is {burst}"
+      batch.Refusal(:label_too_large(number, burst)) =>
+        "label {number} has more copies than the burst, which is {burst}"
       handover.CalledOff(_) => return interrupted
       io.Error(cause) => "{cause}"
       error.Error(cause) => "{cause}"

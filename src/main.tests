@@ -253,8 +253,9 @@ test "a big batch gets its turn while small ones keep coming" with scenarios {
 test "a job that can't be done is refused at once, and costs no labels" with scenarios {
   with_printer(() => {
     wait(1m)
-    expect run_command("run 6 lp")
-      == refusal("6 labels are too many at once, so split them into batches of up to 5")
+    expect run_command("run 6 lp") == refusal(
+      "6 labels are too many at once, so split them into batches of up to 5, or use `label-pacer feed`"
+    )
     expect run_command("run 1 lq") == refusal("can't run lq: no such file or folder", 127)
     expect run_command("run 1 --") == refusal("a command has to follow the number of labels")
     expect run_command("run 0 lp").exit_code == 125
@@ -565,5 +566,145 @@ test "a piece that's called off leaves at once, and costs nothing" with scenario
     expect piece.wait_for_exit(10ms) == 130
     expect piece.stdout() == "" and piece.stderr() == ""
     expect status() == idle_with(2)
+  })
+}
+
+// A batch of one-copy labels, which hold the letters from a on.
+fn batch_of(count: Int) -> Text {
+  List.filled_by(count, n => "^XA{Char(u8(97 + n))}^XZ").join("")
+}
+
+fn start_feed(arguments: Str, input: Str) -> HostProcess {
+  process = start_command("feed {arguments}")
+  process.type_text(input)
+  process.close_input()
+  wait(100ms)
+  process
+}
+
+// Each piece that a feed has sent, with the whole second of uptime in which its command started.
+fn pieces_sent(process: HostProcess) -> List<(Text, Int)> {
+  process.stdout().lines().map(row => {
+    (piece, some(ms)) = row.cut_last('Z') else panic("it wasn't given a label")
+    ("{piece}Z", (ms.to_int() else panic("it didn't print the time")) / 1000)
+  })
+}
+
+fn stopped_at(number: Int, total: Int) -> Text {
+  "label-pacer: stopped at label {number} of {total}, "
+    + "so check the printer and go on with --from {number}\n"
+}
+
+test "a batch goes in pieces, each when the bucket has its copies" with scenarios {
+  with_printer(() => {
+    job = start_feed("--from 2 -- lp", batch_of(4) + "^XAe^PQ4^XZ")
+    expect status().ends_with("2   0s  lp\n")
+    expect job.wait_for_exit(1m) == 0 and job.stderr() == ""
+    expect pieces_sent(job) == [("^XAb^XZ^XAc^XZ", 2), ("^XAd^XZ", 3), ("^XAe^PQ4^XZ", 7)]
+  })
+}
+
+test "a batch that can't be fed is refused, and costs no labels" with scenarios {
+  with_printer(() => {
+    wait(1m)
+    (arguments, input, message) = each(
+      ("lp", "text", "the input has no label, which would start with ^XA"),
+      ("lp", "^XA^XZ^XA", "label 2 has no ^XZ, so the input may have been cut short"),
+      ("lp", "^XA^XZ^XA^PQ6^XZ", "label 2 has more copies than the burst, which is 5"),
+      ("--piece 6 lp", "^XA^XZ", "--piece has to be from 1 to the burst, which is 5"),
+      ("--from 0 lp", "^XA^XZ", "--from has to be a label's number, from 1 to 1"),
+      ("--from 2 lp", "^XA^XZ", "--from has to be a label's number, from 1 to 1"),
+    )
+
+    expect run_command("feed {arguments}", input) == refusal(message)
+    expect run_command("feed {each("--piece 0 lp", "--", "")}", "^XA^XZ").exit_code == 125
+    expect status() == idle_with(5)
+  })
+}
+
+test "what run refuses at once, feed does before its input has ended" with scenarios {
+  with_printer(() => {
+    wait(1m)
+    _ = queue("1 lp 30")
+    wait(1s)
+    (prefix, program) = each(("", "lq"), ("--dir other", "lp"), (running_job_variable()[..], "lp"))
+    refused = run_command("{prefix} run 1 {program}")
+    job = start_command("{prefix} feed {program}")
+    expect job.wait_for_exit(1s) == refused.exit_code and job.stderr() == refused.stderr
+  })
+}
+
+test "a slow producer holds nobody up, and the pieces go by the burst at its end" with scenarios {
+  with_printer(() => {
+    job = start_command("feed lp")
+    job.type_text(batch_of(4))
+    wait(1m)
+    expect status() == idle_with(5)
+    expect run_command("setup --interval 1s --burst 8").exit_code == 0
+    job.close_input()
+    expect job.wait_for_exit(1m) == 0
+    expect pieces_sent(job) == [(batch_of(4), 64)]
+  })
+}
+
+test "two batches and a reprint take turns" with scenarios {
+  with_printer(() => {
+    wait(1m)
+    (first, second) = (start_feed("lp 10", batch_of(4)), start_feed("lp 10", batch_of(4)))
+    expect seconds_let_go([queue("1 lp 10")], 0) == [80]
+    expect first.wait_for_exit(1m) == 0 and second.wait_for_exit(1m) == 0
+    expect pieces_sent(first).map(piece => piece.1) == [60, 90]
+    expect pieces_sent(second).map(piece => piece.1) == [70, 100]
+  })
+}
+
+test "a batch stops at a piece that no longer fits the burst" with scenarios {
+  with_printer(() => {
+    job = start_feed("--piece 4 lp", batch_of(9))
+    wait(5s)
+    expect run_command("setup --interval 1s --burst 3").exit_code == 0
+    expect job.wait_for_exit(1m) == 125
+    expect pieces_sent(job) == [(batch_of(4), 4)]
+    expect job.stderr()
+      == "label-pacer: the burst is now 3, so a piece of 4 no longer fits\n" + stopped_at(5, 9)
+  })
+}
+
+test "a batch stops if a piece can't be started or kept" with scenarios {
+  with_printer(() => {
+    job = start_feed("lp 10", batch_of(5))
+    wait(5s)
+    if each(false, true) {
+      exec.Exec.spawn.answer_next(:failed(:too_many))
+    } else {
+      set_disk_fault(:full)
+    }
+
+    expect job.wait_for_exit(1m) == 125
+    expect pieces_sent(job) == [(batch_of(2), 2)]
+    expect job.stderr().lines().size == 2 and job.stderr().ends_with(stopped_at(3, 5))
+  })
+}
+
+// A simulated kill doesn't wake the pipe's reader, so here it's the last look that stops the piece.
+// test/crowd.py checks that it leaves the line at once, without paying.
+test "no piece starts once feed has been killed" with scenarios {
+  with_printer(() => {
+    job = start_feed("lp", batch_of(5))
+    wait(3s)
+    job.signal(each(:kill, :term))
+    wait(1m)
+    expect pieces_sent(job) == [(batch_of(2), 2)]
+  })
+}
+
+test "a running piece keeps the printer though feed has been killed" with scenarios {
+  with_printer(() => {
+    job = start_feed("lp 30", batch_of(5))
+    wait(3s)
+    job.signal(each(:kill, :term))
+    expect seconds_let_go([queue("1 lp")], 0) == [32]
+    wait(1m)
+    expect pieces_sent(job) == [(batch_of(2), 2)]
   })
 }

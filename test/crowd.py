@@ -374,6 +374,32 @@ def test_wrapper_is_refused_just_if_the_running_command_started_it():
             assert int(open("code").read()) == expected, (starting, chain, stage)
 
 
+def start_feed(data, *arguments, **options):
+    pipes = {"stdin": subprocess.PIPE, "stdout": subprocess.PIPE, "stderr": subprocess.PIPE}
+    process = subprocess.Popen([PROGRAM, "feed", *arguments], **pipes, **options)
+    started.append(process)
+    process.stdin.write(data)
+    process.stdin.close()
+    return process
+
+
+def outcome(feed):
+    """Its exit code, and all that it and its commands printed."""
+    return feed.wait(PATIENCE), feed.stdout.read(), feed.stderr.read()
+
+
+def test_waiting_piece_leaves_when_feed_is_killed():
+    set_up("orphan", "1h", 5)
+    paid_until = empty_at("orphan")
+    for ending in [signal.SIGKILL, signal.SIGTERM]:
+        feed = start_feed(b"^XA^XZ", "cat")
+        wait_until(pids_in_line)
+        feed.send_signal(ending)
+        assert outcome(feed) == (-ending, b"", b"")
+        wait_until(lambda: not pids_in_line())
+        assert empty_at("orphan") == paid_until
+
+
 for name, test in list(globals().items()):
     if name.startswith("test_"):
         try:
