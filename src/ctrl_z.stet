@@ -1,6 +1,8 @@
 // A wrapper that's suspended while it holds the lock would hold everybody else up. So Ctrl-Z is
 // caught, and only takes effect when the wrapper sleeps, or has finished with the line.
+import error
 import sockets { SignalQueue }
+import tasks
 import unix { Process, ProcessControl }
 
 data Pressed {}
@@ -25,12 +27,15 @@ fn is_pressed(signals: SignalQueue, wait: Duration) -> Bool {
 // Sleeps for this long at most. At Ctrl-Z it fails, for `put_off` to handle.
 pub fn sleep(signals: SignalQueue, time: Duration) {
   if is_pressed(signals, time) { fail Pressed {} }
+  if tasks.is_canceled() { fail error.other("the wait was interrupted") }
 }
 
 // Runs `work`, which has to do all its waiting in `sleep`. If it's suspended there, it starts again
 // once it's resumed. A signal that comes just as the queue closes is lost, so the queue stays open
 // for as long as it can.
 pub fn put_off<E>(work: fn(SignalQueue) fails Pressed | E) {
+  claim before sockets.receive_signals(caught, _) { caught.has(:tstp) }
+
   loop {
     (is_done, is_due) = sockets.receive_signals([:tstp, :cont], signals => {
       work(signals) catch Pressed(_) { return (false, true) }

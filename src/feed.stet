@@ -1,10 +1,14 @@
 // Sends a batch's pieces one after another. Each gets a wrapper of its own, which is an ordinary
 // job.
 import exec { DetachedResult, Exec }
+import io
 import net { Net }
+import sockets { SignalQueue }
+import unix { SignalKind }
 import ./batch { Batch, Piece }
-import ./exit { complain, pacer_failed }
+import ./exit { complain, interrupted, pacer_failed }
 import ./launch { Words }
+import ./machine
 
 // The command is to have all that it would under `run`, apart from its input.
 const like_us = exec.Start {
@@ -28,14 +32,38 @@ fn start_wrapper(folder: Path, words: Words, piece: Piece) -> DetachedResult {
   exec.start_detached(exec.any_program("/proc/self/exe", arguments + words), like_us)
 }
 
+// Ctrl-C, which counts from when it's first noticed. The queue also says when a wrapper has ended.
+type CtrlC { signals: read SignalQueue, is_pressed: Bool = false }
+
+// Waits this long at most for a signal, and returns true if Ctrl-C has been pressed by now.
+fn CtrlC.check(edit self, wait: Duration) -> Bool {
+  var next = @signals.next(wait)
+  while next is some(signal) {
+    if signal is :int { @is_pressed = true }
+    next = @signals.next(0s)
+  }
+
+  @is_pressed
+}
+
 // Runs one piece to its end, and returns its exit status as a shell would.
-fn send(folder: Path, words: Words, piece: Piece) -> u8 {
+fn send(folder: Path, words: Words, piece: Piece, edit ctrl_c: CtrlC) -> u8 {
   :started(wrapper) = start_wrapper(folder, words, piece)
     else return complain(pacer_failed, "the next piece couldn't be started")
   pipe = Exec.stream(wrapper, :input) else panic("it was started with a pipe")
 
   // If the wrapper ends before it has read this, its status says why.
   _ = Net.write(pipe, piece.bytes)
+
+  // Ctrl-C may have missed the wrapper, so we call it off. A command that has started decides for
+  // itself, and we wait to learn whether it sent the piece.
+  while not Exec.has_ended(wrapper) {
+    if ctrl_c.check(forever) {
+      Net.close(pipe)
+      break
+    }
+  }
+
   match exec.wait_for_end(wrapper) {
     :exited(code) => u8(code)
     :killed(signal) => u8(128 + signal)
@@ -53,15 +81,24 @@ fn stop_at(batch: Batch, index: Size, exit_code: u8) -> u8 {
   )
 }
 
-// Returns the exit code.
-pub fn send_batch(folder: Path, words: Words, batch: Batch) -> u8 {
-  var next = batch.first
+fn send_pieces(folder: Path, words: Words, batch: Batch, signals: SignalQueue) -> u8 {
+  var next = batch.first, ctrl_c = CtrlC { signals }
   while next < batch.labels.size {
+    if ctrl_c.check(0s) { return stop_at(batch, next, interrupted) }
     piece = batch.piece_at(next)
-    status = send(folder, words, piece)
+    status = send(folder, words, piece, edit ctrl_c)
     if status != 0 { return stop_at(batch, next, status) }
     next = piece.after
   }
 
   0
+}
+
+// Returns the exit code.
+pub fn send_batch(folder: Path, words: Words, batch: Batch) -> u8 {
+  claim never uses io.lock
+
+  // A shell has what it starts with `&` ignore Ctrl-C, which the queue would catch regardless.
+  caught: List<SignalKind> = if machine.ignores_ctrl_c() { [:chld] } else { [:chld, :int] }
+  sockets.receive_signals(caught, signals => send_pieces(folder, words, batch, signals))
 }

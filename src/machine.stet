@@ -32,7 +32,7 @@ fn read_stat(pid: Pid) -> List<u8> { io.read("/proc/{pid}/stat") }
 
 pub type Health = alive | suspended | gone
 
-data Stat { health: Health, parent: Pid?, started: Int }
+data Stat { health: Health, parent: Pid?, started: Int, ignored_signals: Int? }
 
 // Reads "PID (NAME) STATE PARENT …", as in proc(5). A name may have any bytes in it, even ") ".
 fn parse_stat(contents: [u8]) -> Stat? {
@@ -46,7 +46,7 @@ fn parse_stat(contents: [u8]) -> Stat? {
   // other threads outlive its first.
   has_ended = (state == "Z" or state == "X") and threads <= 1
   health: Health = if has_ended { :gone } else if state == "T" { :suspended } else { :alive }
-  Stat { health, parent, started }
+  Stat { health, parent, started, ignored_signals: fields.get(30)?.to_int() }
 }
 
 fn stat_of(pid: Pid) -> Stat? {
@@ -86,6 +86,13 @@ pub fn this_process() -> ProcessId {
 }
 
 pub fn parent_of(pid: Pid) -> Pid? { stat_of(pid)?.parent }
+
+// /proc has a bit for each signal, starting from 1, and SIGINT is 2.
+pub fn ignores_ctrl_c() -> Bool {
+  ignored = stat_of(Process.pid())?.ignored_signals
+    else fail error.other("/proc doesn't show this process's signals")
+  (ignored & 0b10) != 0
+}
 
 // /proc gives start times in ticks since the boot, of this many microseconds each.
 const tick = 10_000

@@ -52,9 +52,10 @@ claim never uses files except [
 // Apart from the next job, only a lookout that has seen it says that a command has ended.
 claim never uses store.record_end except [lookout.watch]
 
-// Nobody can be suspended by Ctrl-Z while they hold the lock, and so hold everybody else up.
+// Nobody can be suspended by Ctrl-Z while they hold the lock, and so hold everybody else up. Of
+// the two that catch signals, the first claims to catch Ctrl-Z, and the second never to lock.
 claim before io.lock(_) inside sockets.receive_signals { true }
-claim before sockets.receive_signals(caught, _) { caught.has(:tstp) }
+claim never uses sockets.receive_signals except [ctrl_z.put_off, feed.send_batch]
 
 // Makes print commands share one speed limit.
 data Options {

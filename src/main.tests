@@ -34,7 +34,8 @@ FakeProc is Proc {
     started = if is_stranger { 900 } else { 500 }
     if is_stranger { @reads_until_change -= 1 }
     state = if is_stranger and @reads_until_change < 0 { @later_state[..] } else { "S" }
-    :found("{pid} (lp) {state} 0 1 1 0 -1 0 0 0 0 0 0 0 0 0 20 0 1 0 {started} 0 0\n".into_bytes())
+    rest = "{started} 0 0 0 0 0 0 0 0 0 0 0 0\n"
+    :found("{pid} (lp) {state} 0 1 1 0 -1 0 0 0 0 0 0 0 0 0 20 0 1 0 {rest}".into_bytes())
   }
 }
 
@@ -706,5 +707,47 @@ test "a running piece keeps the printer though feed has been killed" with scenar
     expect seconds_let_go([queue("1 lp")], 0) == [32]
     wait(1m)
     expect pieces_sent(job) == [(batch_of(2), 2)]
+  })
+}
+
+test "Ctrl-C calls off a waiting piece, which costs nothing" with scenarios {
+  with_printer(() => {
+    job = start_feed("lp", batch_of(5))
+    wait(3s)
+    job.signal(:int)
+    expect job.wait_for_exit(100ms) == 130 and job.stderr() == stopped_at(3, 5)
+    expect status() == idle_with(1)
+    wait(1m)
+    expect pieces_sent(job) == [(batch_of(2), 2)]
+  })
+}
+
+test "after Ctrl-C, a running piece that succeeds counts as sent" with scenarios {
+  (count, exit_code, message) = each((5, 130, stopped_at(3, 5)), (2, 0, ""))
+  with_printer(() => {
+    job = start_feed("lp 30", batch_of(count))
+    for _ in 0..each(1, 2) {
+      wait(3s)
+      job.signal(:int)
+    }
+
+    expect job.wait_for_exit(1m) == exit_code and job.stderr() == message
+    expect uptime_ms() / 1000 == 32 and pieces_sent(job) == [(batch_of(2), 2)]
+  })
+}
+
+test "whenever Ctrl-C comes, going on from the label that's named sends the rest" with scenarios {
+  with_printer(() => {
+    wait(1m)
+    job = start_feed("--piece 1 lp", batch_of(7))
+    wait(each(0..60) * 3ms)
+    job.signal(:int)
+    expect job.wait_for_exit(1s) == 130
+    next = pieces_sent(job).size + 1
+    expect job.stderr() == stopped_at(next, 7)
+
+    rest = start_feed("--from {next} lp", batch_of(7))
+    expect rest.wait_for_exit(1m) == 0
+    expect (pieces_sent(job) + pieces_sent(rest)).map(piece => piece.0).join("") == batch_of(7)
   })
 }

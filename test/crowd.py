@@ -400,6 +400,50 @@ def test_waiting_piece_leaves_when_feed_is_killed():
         assert empty_at("orphan") == paid_until
 
 
+def stopped_at(number, total):
+    advice = f"so check the printer and go on with --from {number}"
+    return f"label-pacer: stopped at label {number} of {total}, {advice}\n".encode()
+
+
+def as_foreground_job():
+    as_shell_job()
+    signal.signal(signal.SIGINT, signal.SIG_DFL)
+
+
+def test_ctrl_c_stops_a_batch():
+    set_up("ctrl_c", "1ms", 2)
+    holder = hold_printer()
+    for press in [os.killpg, os.kill]:
+        feed = start_feed(b"^XAa^XZ^XAb^XZ", "cat", preexec_fn=as_foreground_job)
+        wait_until(lambda: len(pids_in_line()) == 2)
+        press(feed.pid, signal.SIGINT)
+        assert outcome(feed) == (130, b"", stopped_at(1, 2))
+        assert pids_in_line() == [holder.pid]
+    holder.stdin.close()
+
+    # The command dies of it, or catches it and then fails or succeeds.
+    for trap, code, number in [("-", 130, 1), ("'exit 3'", 3, 1), ("'exit 0'", 130, 2)]:
+        script = f"trap {trap} INT; echo; while :; do sleep 0.01; done"
+        feed = start_feed(b"^XAa^XZ^XAb^XZ", "sh", "-c", script, preexec_fn=as_foreground_job)
+        assert feed.stdout.readline() == b"\n"
+        os.killpg(feed.pid, signal.SIGINT)
+        assert outcome(feed) == (code, b"", stopped_at(number, 2))
+
+
+def test_batch_goes_on_through_a_ctrl_c_that_its_caller_ignores():
+    def as_background_job():
+        as_shell_job()
+        signal.signal(signal.SIGINT, signal.SIG_IGN)
+
+    set_up("ignored", "1ms", 2)
+    holder = hold_printer()
+    feed = start_feed(b"^XAa^XZ^XAb^XZ", "cat", preexec_fn=as_background_job)
+    wait_until(lambda: len(pids_in_line()) == 2)
+    os.killpg(feed.pid, signal.SIGINT)
+    holder.stdin.close()
+    assert outcome(feed) == (0, b"^XAa^XZ^XAb^XZ", b"")
+
+
 for name, test in list(globals().items()):
     if name.startswith("test_"):
         try:
