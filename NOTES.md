@@ -2,6 +2,7 @@
 
 ## Open questions
 - **Should Ctrl-C on `feed` also end a shell loop around it?** `feed` exits with 130, as the ticket has it for a piece that's killed, and doesn't die of the signal itself. So in a script, bash goes on with `for f in *.zpl; do label-pacer feed lp < $f; done` unless `|| break` follows the `feed`.
+- **Does any print command need blocked signals passed on by `feed`?** A piece's command starts with none blocked, where `run` keeps the caller's. That falls short of rule 6. Stet's runtime clears them for every child, and has no call that blocks one. `label-pacer feed env --block-signal=USR1 lp` puts one back.
 
 ## Rules that must always hold
 1. **The printer is never rushed.** In any stretch of time under one limit, all callers together are let go with no more than the burst, plus one label for each interval that has passed. The printer gets no more than that either, whenever each command sends its labels between its start and its end. The limits of that are below: a lowered burst, a damaged file and a hidden process.
@@ -37,3 +38,4 @@
 - Whatever stops a batch once it has begun, such as a damaged line.json or a command that has gone missing, gives `run`'s exit code for that, and the line that says where to go on. `feed` can't tell whether the command left its own last line unfinished.
 - After Ctrl-C, a waiting piece leaves the line, and `feed` waits for a running one to end. If that fails, `feed` exits with its status. If it succeeds, `feed` names the next label and exits with 130, or with 0 if there's none. SIGINT isn't passed on if it's sent to `feed` alone, and does nothing if the caller ignores it. While `feed` is still reading or checking its input, Ctrl-C just ends it, with nothing sent.
 - A piece counts as running from its last look at `feed`, an instant before its command starts. One that's called off between paying and then doesn't get its labels back.
+- If the caller of `feed` ignores SIGPIPE, as systemd has a service do, each piece is started through /bin/sh so that its command does too. That shell may add variables such as PWD, and drop those whose names it doesn't allow.

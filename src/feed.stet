@@ -4,7 +4,7 @@ import exec { DetachedResult, Exec }
 import io
 import net { Net }
 import sockets { SignalQueue }
-import unix { SignalKind }
+import unix { Process, SignalKind }
 import ./batch { Batch, Piece }
 import ./exit { complain, interrupted, pacer_failed }
 import ./launch { Words }
@@ -19,6 +19,13 @@ const like_us = exec.Start {
   passes_inherited_fds: true,
 }
 
+// The words that start this program again. Stet doesn't let a child inherit an ignored SIGPIPE,
+// which is systemd's default, so a shell puts that back.
+fn this_program() -> Words {
+  if not machine.ignores(:pipe) { return ["/proc/self/exe"] }
+  ["/bin/sh", "-c", `trap '' PIPE; exec "$@"`, "label-pacer", "/proc/{Process.pid()}/exe"]
+}
+
 // The wrapper is detached, so that a command that's running carries on if we're killed.
 fn start_wrapper(folder: Path, words: Words, piece: Piece) -> DetachedResult {
   arguments: List<Text> = [
@@ -29,7 +36,8 @@ fn start_wrapper(folder: Path, words: Words, piece: Piece) -> DetachedResult {
     "--",
   ]
 
-  exec.start_detached(exec.any_program("/proc/self/exe", arguments + words), like_us)
+  all = this_program() + arguments + words
+  exec.start_detached(exec.any_program(all[0], all[1..]), like_us)
 }
 
 // Ctrl-C, which counts from when it's first noticed. The queue also says when a wrapper has ended.
@@ -86,7 +94,7 @@ fn send_pieces(folder: Path, words: Words, batch: Batch, signals: SignalQueue) -
   while next < batch.labels.size {
     if ctrl_c.check(0s) { return stop_at(batch, next, interrupted) }
     piece = batch.piece_at(next)
-    status = send(folder, words, piece, edit ctrl_c)
+    status = send(folder, words, piece, edit ctrl_c) catch e { complain(pacer_failed, "{e}") }
     if status != 0 { return stop_at(batch, next, status) }
     next = piece.after
   }
@@ -99,6 +107,6 @@ pub fn send_batch(folder: Path, words: Words, batch: Batch) -> u8 {
   claim never uses io.lock
 
   // A shell has what it starts with `&` ignore Ctrl-C, which the queue would catch regardless.
-  caught: List<SignalKind> = if machine.ignores_ctrl_c() { [:chld] } else { [:chld, :int] }
+  caught: List<SignalKind> = if machine.ignores(:int) { [:chld] } else { [:chld, :int] }
   sockets.receive_signals(caught, signals => send_pieces(folder, words, batch, signals))
 }

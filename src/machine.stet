@@ -1,7 +1,7 @@
 // What Linux says about the time, the boot and other processes.
 import error
 import io
-import unix { Process }
+import unix { Process, SignalKind }
 import ./bucket { Uptime }
 import ./line { Census, Job, Now, Pid, ProcessId }
 
@@ -87,11 +87,13 @@ pub fn this_process() -> ProcessId {
 
 pub fn parent_of(pid: Pid) -> Pid? { stat_of(pid)?.parent }
 
-// /proc has a bit for each signal, starting from 1, and SIGINT is 2.
-pub fn ignores_ctrl_c() -> Bool {
+// Returns true if this process ignores the signal. /proc only has a bit for each of the first 31.
+pub fn ignores(signal: SignalKind) -> Bool {
+  require signal.number <= 31
+
   ignored = stat_of(Process.pid())?.ignored_signals
     else fail error.other("/proc doesn't show this process's signals")
-  (ignored & 0b10) != 0
+  ((ignored >> (signal.number - 1)) & 1) == 1
 }
 
 // /proc gives start times in ticks since the boot, of this many microseconds each.

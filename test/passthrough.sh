@@ -26,14 +26,20 @@ cmp labels out
 [ ! -s err ]
 cat labels | "$PROGRAM" run 10 -- cat | cmp labels -
 
+echo '^XA^XZ' > label
+
 # Arguments that are empty, aren't UTF-8 or look like the wrapper's own.
 set -- '' 'a b' "$(printf '\377')" --help --dir -- '$HOME'
 expect_exit 0 "$PROGRAM" run 1 printf '[%s]' "$@"
 printf '[%s]' "$@" | cmp - out
+expect_exit 0 "$PROGRAM" feed echo -- --from 2 "$@" < label
+/bin/echo -- --from 2 "$@" | cmp - out
 
 # Variables, standard error and other descriptors.
 expect_exit 0 env TRAY=2 "$PROGRAM" run 1 sh -c 'echo $TRAY >&2; echo three >&3' 3> extra
 [ "$(cat err extra)" = "$(printf '2\nthree')" ]
+expect_exit 0 "$PROGRAM" feed sh -c 'cat >&3' 3> extra < label
+cmp label extra
 
 # The rest of what a command inherits. It gets no descriptor of the wrapper's, such as the lock's.
 cat > inherited <<'END'
@@ -46,6 +52,8 @@ for change in : 'trap "" HUP INT PIPE TSTP; umask 027; ulimit -Sn 100; export OD
   mv out direct
   (eval "$change"; expect_exit 0 "$PROGRAM" run 1 sh inherited)
   diff direct out
+  (eval "$change"; expect_exit 0 "$PROGRAM" feed sh inherited < label)
+  diff direct out
 done
 
 # Exit codes, and death by a signal.
@@ -53,12 +61,15 @@ expect_exit 42 "$PROGRAM" run 1 sh -c 'exit 42'
 expect_exit 143 "$PROGRAM" run 1 sh -c 'kill -TERM $$'
 expect_exit 127 "$PROGRAM" run 1 no-such-command
 expect_exit 126 "$PROGRAM" run 1 ./labels
+expect_exit 127 "$PROGRAM" feed no-such-command < label
+expect_exit 126 "$PROGRAM" feed ./labels < label
 
 # A script with no #! line.
 echo 'echo "$1"; exit 3' > plain
 chmod +x plain
 expect_exit 3 "$PROGRAM" run 1 ./plain '$(date) *'
 [ "$(cat out)" = '$(date) *' ]
+expect_exit 3 "$PROGRAM" feed ./plain < label
 
 # A program with an awkward name, which the file has to hold and status has to show safely.
 name=$(printf './a) Z "\033\377')
@@ -73,6 +84,8 @@ grep -q '^running .* ./a) Z' out
 expect_exit 125 timeout 60 "$PROGRAM" run 1 sh -c '"$PROGRAM" run 1 touch ran; exit $?'
 grep -q 'inside a job that has the printer' err
 expect_exit 125 timeout 60 "$PROGRAM" run 1 "$PROGRAM" run 1 touch ran
+expect_exit 125 timeout 60 "$PROGRAM" run 1 "$PROGRAM" feed touch ran < label
+expect_exit 125 timeout 60 "$PROGRAM" feed "$PROGRAM" run 1 touch ran < label
 [ ! -e ran ]
 "$PROGRAM" --dir other setup --interval 1ms --burst 1
 expect_exit 0 timeout 60 "$PROGRAM" run 1 "$PROGRAM" --dir other run 1 true
