@@ -444,6 +444,55 @@ def test_batch_goes_on_through_a_ctrl_c_that_its_caller_ignores():
     assert outcome(feed) == (0, b"^XAa^XZ^XAb^XZ", b"")
 
 
+def test_killed_waiting_piece_stops_its_batch():
+    set_up("cancel", "1h", 5)
+    feed = start_feed(b"^XA^XZ" * 5, "--from", "2", "cat")
+    wait_until(pids_in_line)
+    assert status().splitlines()[2].split()[2::2] == ["2", "cat"]
+    os.kill(pids_in_line()[0], signal.SIGTERM)
+    assert outcome(feed) == (143, b"", stopped_at(2, 5))
+
+
+def test_suspended_batch_is_passed_over():
+    set_up("paused", "1ms", 2)
+    for is_killed in [False, True]:
+        holder = hold_printer()
+        feed = start_feed(b"^XAa^XZ^XAb^XZ", "cat", preexec_fn=as_shell_job)
+        wait_until(lambda: len(pids_in_line()) == 2)
+        os.killpg(feed.pid, signal.SIGTSTP)
+        wait_until(lambda: is_suspended(feed) and "cat (suspended)" in status())
+        holder.stdin.close()
+        assert start(1, "true").wait(PATIENCE) == 0
+        if is_killed:
+            feed.kill()
+            feed.wait()
+        with contextlib.suppress(ProcessLookupError):
+            os.killpg(feed.pid, signal.SIGCONT)
+        assert outcome(feed) == ((-9, b"", b"") if is_killed else (0, b"^XAa^XZ^XAb^XZ", b""))
+
+
+def test_batches_and_reprints_share_the_printer():
+    interval_ns, burst = 20_000_000, 6
+    set_up("shared", "20ms", burst)
+    script = 'echo "$0 $(date +%s%N) $(cat)" >> log; sleep 0.01; echo ended >> log'
+    batches = {name: "".join(f"^XA{n}^PQ{n % 3 + 1}^XZ" for n in range(12)) for name in "abc"}
+    feeds = [start_feed(data.encode(), "sh", "-c", script, name) for name, data in batches.items()]
+    reprint = f"echo ^XA^PQ4^XZ | {{ {script}; }}"
+    reprints = [start(4, "sh", "-c", reprint, "reprint") for _ in range(5)]
+    assert [process.wait(PATIENCE) for process in feeds + reprints] == [0] * 8
+
+    rows = open("log").read().splitlines()
+    assert rows[1::2] == ["ended"] * (len(rows) // 2)
+    jobs = [row.split() for row in rows[::2]]
+    for name, data in batches.items():
+        assert "".join(piece for sender, _, piece in jobs if sender == name) == data
+    for first, (_, since, _) in enumerate(jobs):
+        total = 0
+        for _, at, piece in jobs[first:]:
+            total += sum(int(rest[0]) for rest in piece.split("^PQ")[1:])
+            assert total <= burst + (int(at) - int(since)) // interval_ns
+
+
 for name, test in list(globals().items()):
     if name.startswith("test_"):
         try:

@@ -1,0 +1,143 @@
+#!/usr/bin/env python3
+"""Feeds batches through the built wrapper, $PROGRAM."""
+import json
+import os
+import random
+import re
+import signal
+import subprocess
+
+PROGRAM = os.environ["PROGRAM"]
+PATIENCE = 120  # seconds
+LARGEST = 256 << 20
+FIVE = b"~SD20\n" + b"".join(b"^XA^FD%c^FS^XZ\n" % letter for letter in b"abcde")
+SHOW = ["sh", "-c", "cat; echo '|'"]
+
+
+def set_up(burst, interval_us=1000):
+    """Leaves a bucket that has been filling since the boot."""
+    bucket = {"limit": {"interval": interval_us, "burst": burst}, "empty_at": 0}
+    folder = os.environ["LABEL_PACER_DIR"] = f"bench{len(os.listdir())}"
+    os.mkdir(folder)
+    with open(f"{folder}/line.json", "w") as file:
+        json.dump({"boot": "an earlier boot", "bucket": bucket, "waiting": []}, file)
+
+
+def feed(data, *arguments):
+    command = [PROGRAM, "feed", *arguments]
+    done = subprocess.run(command, input=data, capture_output=True, timeout=PATIENCE)
+    return done.returncode, done.stdout, done.stderr
+
+
+def stopped_at(number, total):
+    advice = f"so check the printer and go on with --from {number}"
+    return f"label-pacer: stopped at label {number} of {total}, {advice}\n".encode()
+
+
+def test_pieces_have_half_the_burst():
+    set_up(5)
+    pieces = [b"~SD20\n^XA^FDa^FS^XZ\n^XA^FDb^FS^XZ", b"\n^XA^FDc^FS^XZ\n^XA^FDd^FS^XZ"]
+    assert feed(FIVE, *SHOW) == (0, b"|\n".join([*pieces, b"\n^XA^FDe^FS^XZ\n", b""]), b"")
+
+
+def test_pieces_go_by_copies():
+    set_up(6)
+    pieces = [
+        b"^XAa^PQ2^XZ^PQ9^XAb^PQ,4^XZ",
+        b"^xac^pq6,0,1,Y^xz",
+        b"^XAd^PQ0^XZ^XAe^PQ002^PQ1^XZ",
+        b"^XAf^XZ^XZ",
+    ]
+    expected = (0, b"|\n".join(pieces) + b"|\n", b"")
+    assert feed(b"".join(pieces), "--piece", "3", "--", *SHOW) == expected
+
+
+def test_copies_are_paced():
+    set_up(4, interval_us=100_000)
+    code, output, _ = feed(b"^XA^PQ2^XZ" * 6, "sh", "-c", "cat > /dev/null; date +%s%N")
+    times = [int(time) for time in output.split()]
+    assert code == 0 and len(times) == 6 and times[-1] - times[0] >= 800_000_000
+
+
+def test_failed_batch_goes_on_from_the_label_that_it_names():
+    set_up(4)
+    script = 'piece=$(cat); echo "$piece|"; case $piece in *FDd*) exit 7;; esac'
+    sent = b"~SD20\n^XA^FDa^FS^XZ\n^XA^FDb^FS^XZ|\n\n^XA^FDc^FS^XZ\n^XA^FDd^FS^XZ|\n"
+    assert feed(FIVE, "sh", "-c", script) == (7, sent, stopped_at(3, 5))
+    assert feed(FIVE, "--from", "4", *SHOW) == (0, b"\n^XA^FDd^FS^XZ\n^XA^FDe^FS^XZ\n|\n", b"")
+
+
+def test_bad_labels_are_named():
+    set_up(4)
+    for data, name in [
+        (b"^XA^FDa^FS^XZ\n^XA^FDb^FS^XZ\n^XA^FDcut sh", b"label 3"),
+        (b"^XA^FDa^FS^PQ4^XZ\n^XA^FDb^FS^PQ5^XZ\n", b"label 2"),
+    ]:
+        code, output, error = feed(data, *SHOW)
+        assert (code, output) == (125, b"") and name in error
+
+
+def test_killed_command_stops_the_batch():
+    set_up(1)
+    script = 'piece=$(cat); echo "$piece|"; case $piece in *c*) kill -TERM $$;; esac'
+    result = feed(b"^XAa^PQ9^XZ^XAb^XZ^XAc^XZ^XAd^XZ", "--from", "2", "sh", "-c", script)
+    assert result == (143, b"^XAb^XZ|\n^XAc^XZ|\n", stopped_at(3, 4))
+
+
+def test_only_the_exit_status_counts():
+    set_up(1)
+    large = b"^XA" + bytes(1 << 20) + b"^XZ"
+    assert feed(large * 2, "sh", "-c", "echo jam >&2") == (0, b"", b"jam\njam\n")
+
+
+def test_any_bytes_are_cut_as_a_regular_expression_cuts_them():
+    set_up(40, interval_us=1)
+    rng = random.Random(1)
+    marks = [b"^XA", b"^xa", b"^XZ", b"^xZ", b"^PQ0", b"^pq7,", b"^PQ12 ", b"^PQ", b"^", b"^X"]
+    data = b"".join(rng.choice([*marks, b"\xff" + rng.randbytes(9)]) for _ in range(1500)) + b"^XA^XZ"
+    ends, held = [], 0
+    for label in re.finditer(rb"(?is)\^XA.*?\^XZ", data):
+        copies = max([1, *map(int, re.findall(rb"(?i)\^PQ([0-9]+)", label[0]))])
+        if not ends or held + copies > 20:
+            ends.append(0)
+            held = 0
+        ends[-1], held = label.end(), held + copies
+
+    expected = b"".join(data[start:end] + b"|\n" for start, end in zip([0, *ends], ends))
+    assert feed(data, *SHOW) == (0, expected, b"")
+
+
+def test_running_piece_is_whole_though_feed_is_killed():
+    set_up(1)
+    label = b"^XA" + bytes(5 << 20) + b"^XZ"
+    os.mkfifo("killed")
+    for ending in [signal.SIGKILL, signal.SIGTERM]:
+        command = [PROGRAM, "feed", "sh", "-c", "echo; read _ < killed; cat"]
+        process = subprocess.Popen(command, stdin=subprocess.PIPE, stdout=subprocess.PIPE)
+        process.stdin.write(label * 2)
+        process.stdin.close()
+        assert process.stdout.readline() == b"\n"
+        process.send_signal(ending)
+        assert process.wait(PATIENCE) == -ending
+        assert b"\nrunning " in subprocess.check_output([PROGRAM, "status"])
+        with open("killed", "w") as killed:
+            killed.write("\n")
+        assert process.stdout.read() == label
+
+
+def test_largest_input():
+    set_up(1_000_000, interval_us=1)
+    one_label = b"^XA" + b"^" * (LARGEST - 6) + b"^XZ"
+    assert feed(one_label, "wc", "-c") == (0, b"%d\n" % LARGEST, b"")
+    too_large = b"label-pacer: the input is too large, at over 256 MiB\n"
+    assert feed(one_label + b"\n", "wc", "-c") == (125, b"", too_large)
+
+    most = LARGEST // 6
+    most_labels = (b"^XA^XZ" * most).ljust(LARGEST)
+    result = feed(most_labels, "--from", str(most - 500_000), "wc", "-c")
+    assert result == (0, b"3000000\n10\n", b"")
+
+
+for name, test in list(globals().items()):
+    if name.startswith("test_"):
+        test()
