@@ -17,8 +17,79 @@ pub data Label { end: u32, copies: Copies }
 // The label with this number, counting from 1, has no ^XZ.
 pub data Unfinished { number: Int }
 
+// The terms that the claims are written in. A mark's letters are given in lower case, and a capital
+// comes 32 before its small letter.
+spec fn has_mark(input: [u8], at: Int, first: u8, second: u8) -> Bool {
+  0 <= at
+    and at + 2 < input.size
+    and input[at] == '^'
+    and (input[at + 1] == first or input[at + 1] == first - 32)
+    and (input[at + 2] == second or input[at + 2] == second - 32)
+}
+
+// The position of the next such mark, or the input's size if there's none.
+spec fn next_mark(input: [u8], from: Int, first: u8, second: u8) -> Int {
+  decreases input.size - from
+
+  if from >= input.size { return input.size }
+  if has_mark(input, from, first, second) {
+    from
+  } else {
+    next_mark(input, from + 1, first, second)
+  }
+}
+
+// What a number comes to once the digits from this position have been written after it.
+spec fn with_digits(number: Int, input: [u8], at: Int) -> Int {
+  decreases input.size - at
+  claim if number >= 0 { result >= number }
+
+  if not (0 <= at < input.size and '0' <= input[at] <= '9') { return number }
+  with_digits(number * 10 + input[at] - '0', input, at + 1)
+}
+
+// The largest number after a ^PQ in `from..to`, and at least 1.
+spec fn quantity(input: [u8], from: Int, to: Int) -> Int {
+  decreases to - from
+
+  if to <= from { return 1 }
+  earlier = quantity(input, from, to - 1)
+  if has_mark(input, to - 1, 'p', 'q') {
+    max(earlier, with_digits(0, input, to + 2))
+  } else {
+    earlier
+  }
+}
+
+// Where a label's bytes start. For the one after the last, that's where they all end.
+pub spec fn start_of(labels: [Label], index: Int) -> Int {
+  if 0 < index <= labels.size { labels[index - 1].end } else { 0 }
+}
+
+// From `start` there's an ^XA and then an ^XZ, and the label has the copies that are asked for
+// between them. It ends with that ^XZ, or with the input if no ^XA follows.
+spec fn is_label(input: [u8], start: Int, label: Label) -> Bool {
+  open = next_mark(input, start, 'x', 'a')
+  close = next_mark(input, open, 'x', 'z')
+  is_last = next_mark(input, close + 3, 'x', 'a') == input.size
+  start < label.end <= input.size
+    and close < input.size
+    and label.copies == min(quantity(input, open, close), too_many)
+    and label.end == if is_last { input.size } else { close + 3 }
+}
+
+// These are all the input's labels, in order, and they have all its bytes.
+pub spec fn are_labels_of(input: [u8], labels: [Label]) -> Bool {
+  if labels.is_empty() { return next_mark(input, 0, 'x', 'a') == input.size }
+  start_of(labels, labels.size) == input.size
+    and every index in 0..labels.size { is_label(input, start_of(labels, index), labels[index]) }
+}
+
 // Whether a caret and then these two letters are at this position, in either case.
 fn is_mark(input: Input, at: Size, first: u8, second: u8) -> Bool {
+  require 'a' <= first <= 'z' and 'a' <= second <= 'z'
+  claim result == has_mark(input, at, first, second)
+
   at + 3 <= input.size
     and input[at] == '^'
     and input[at + 1].lower_ascii() == first
@@ -26,7 +97,13 @@ fn is_mark(input: Input, at: Size, first: u8, second: u8) -> Bool {
 }
 
 fn find_mark(input: Input, from: Size, first: u8, second: u8) -> Size? {
+  require 'a' <= first <= 'z' and 'a' <= second <= 'z'
+  claim (result else input.size) == next_mark(input, from, first, second)
+  claim if result is some(at) { from <= at and at + 3 <= input.size }
+
   for at in from..input.size {
+    invariant next_mark(input, at, first, second) == next_mark(input, from, first, second)
+
     if is_mark(input, at, first, second) { return at }
   }
 
@@ -35,8 +112,14 @@ fn find_mark(input: Input, from: Size, first: u8, second: u8) -> Size? {
 
 // The number that the digits from this position spell, or 0 if there are none.
 fn number_at(input: Input, from: Size) -> Int {
+  claim result == min(with_digits(0, input, from), too_many)
+
   var number = 0, at = from
   while at < input.size and input[at].is_digit() {
+    invariant 0 <= number <= too_many
+    invariant min(with_digits(number, input, at), too_many)
+      == min(with_digits(0, input, from), too_many)
+
     number = min(number * 10 + Int(input[at] - '0'), too_many)
     at += 1
   }
@@ -46,8 +129,12 @@ fn number_at(input: Input, from: Size) -> Int {
 
 // The copies that a label prints, given the positions of its ^XA and its ^XZ.
 fn copies_between(input: Input, open: Size, close: Size) -> Copies {
+  claim result == min(quantity(input, open, close), too_many)
+
   var copies = 1
   for at in open..close {
+    invariant copies == min(quantity(input, open, at), too_many)
+
     if is_mark(input, at, 'p', 'q') { copies = max(copies, number_at(input, at + 3)) }
   }
 
@@ -56,13 +143,26 @@ fn copies_between(input: Input, open: Size, close: Size) -> Copies {
 
 // Bytes outside labels belong to the label that follows, or to the last one if none does.
 pub fn labels_in(input: Input) -> List<Label> {
-  var labels = List<Label>(), end: Size = 0
-  while find_mark(input, end, 'x', 'a') is some(open) {
+  claim if succeeds { are_labels_of(input, result) }
+
+  var labels = List<Label>(), next = find_mark(input, 0, 'x', 'a')
+  while next is some(open) {
+    invariant (next else input.size) == next_mark(input, start_of(labels, labels.size), 'x', 'a')
+    invariant if next is some(at) {
+      start_of(labels, labels.size) <= at < input.size
+    } else {
+      labels.is_empty() or start_of(labels, labels.size) == input.size
+    }
+
+    invariant every index in 0..labels.size {
+      is_label(input, start_of(labels, index), labels[index])
+    }
+
     close = find_mark(input, open, 'x', 'z') else fail Unfinished { number: labels.size + 1 }
-    end = close + 3
+    next = find_mark(input, close + 3, 'x', 'a')
+    end = if next is none { input.size } else { close + 3 }
     labels.push(Label { end: u32(end), copies: copies_between(input, open, close) })
   }
 
-  if labels.size > 0 { labels[labels.size - 1].end = u32(input.size) }
   labels
 }
