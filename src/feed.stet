@@ -56,6 +56,15 @@ fn CtrlC.check(edit self, wait: Duration) -> Bool {
 
 // Runs one piece to its end, and returns its exit status as a shell would.
 fn send(folder: Path, words: Words, piece: Piece, edit ctrl_c: CtrlC) -> u8 {
+  // The piece has one wrapper, which is written its bytes, and it only succeeds if that does.
+  claim start_wrapper.calls.size <= 1 and Net.write.calls.size <= 1
+  claim before start_wrapper(printer, command, sent) {
+    printer == folder and command == words and sent == piece
+  }
+
+  claim before Net.write(_, bytes) { bytes == piece.bytes }
+  claim if succeeds and result == 0 { last exec.wait_for_end(_) returned :exited(0) }
+
   :started(wrapper) = start_wrapper(folder, words, piece)
     else return complain(pacer_failed, "the next piece couldn't be started")
   pipe = Exec.stream(wrapper, :input) else panic("it was started with a pipe")
@@ -74,7 +83,7 @@ fn send(folder: Path, words: Words, piece: Piece, edit ctrl_c: CtrlC) -> u8 {
 
   match exec.wait_for_end(wrapper) {
     :exited(code) => u8(code)
-    :killed(signal) => u8(128 + signal)
+    :killed(signal) => 128 + u8(signal)
     :gone | :timed_out => complain(pacer_failed, "the piece wasn't seen to end")
   }
 }
@@ -89,9 +98,35 @@ fn stop_at(batch: Batch, index: Size, exit_code: u8) -> u8 {
   )
 }
 
+// Nothing has been sent and this is the chosen label, or it follows a latest piece that succeeded.
+spec fn is_next(batch: Batch, index: Size) -> Bool {
+  (send never called and index == batch.first)
+    or (last send(_, _, piece, _) returned 0 and piece.after == index)
+}
+
 fn send_pieces(folder: Path, words: Words, batch: Batch, signals: SignalQueue) -> u8 {
+  // Each piece starts where the one before ended, and only once that has succeeded.
+  claim before send(printer, command, piece, _) {
+    printer == folder
+      and command == words
+      and last Batch.piece_at(from, _) returned cut
+      and from == batch
+      and cut == piece
+      and is_next(batch, piece.first)
+  }
+
+  // The batch only succeeds if it has all been sent. Otherwise the first label that wasn't is
+  // named.
+  claim if result == 0 { is_next(batch, batch.labels.size) } else { stop_at called }
+  claim before stop_at(_, index, _) {
+    is_next(batch, index)
+      or (last Batch.piece_at(_, index) returned _ and not last send(_, _, _, _) returned 0)
+  }
+
   var next = batch.first, ctrl_c = CtrlC { signals }
   while next < batch.labels.size {
+    invariant batch.first <= next <= batch.labels.size and is_next(batch, next)
+
     if ctrl_c.check(0s) { return stop_at(batch, next, interrupted) }
     piece = batch.piece_at(next)
     status = send(folder, words, piece, edit ctrl_c) catch e { complain(pacer_failed, "{e}") }

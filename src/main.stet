@@ -173,6 +173,21 @@ fn run_piece(folder: Path, size: Size, copies: Labels, rest: [Text]) -> u8 {
 }
 
 fn feed_input(folder: Path, words: Words, options: Feed) -> u8 {
+  // What's sent is the batch that was made of all the input, as the options say.
+  claim before batch.Batch.new(input, _, piece, from) {
+    last io.read_stdin(_) returned bytes
+      and bytes == input
+      and piece == options.piece
+      and from == options.from
+  }
+
+  claim before feed.send_batch(printer, command, sent) {
+    printer == folder
+      and command == words
+      and last batch.Batch.new(_, _, _, _) returned made
+      and made == sent
+  }
+
   if refuse_command(words) is some(exit_code) { return exit_code }
   refuse_nesting(folder, machine.this_process().pid)
 
