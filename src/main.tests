@@ -751,3 +751,20 @@ test "whenever Ctrl-C comes, going on from the label that's named sends the rest
     expect (pieces_sent(job) + pieces_sent(rest)).map(piece => piece.0).join("") == batch_of(7)
   })
 }
+
+test "whatever fails while feeding, what's sent is the batch's start, at the pace" with scenarios {
+  with_printer(() => {
+    result = simulate(() => run_command("feed --piece 1 lp", batch_of(2)))
+    rows = result.stdout.lines().filter(row => row.size > 7)
+    for index, row in rows {
+      expect row[..7] == batch_of(2)[index * 7..index * 7 + 7]
+      expect row[7..].to_int() is some(ms) and ms >= 1000 * (index + 1)
+    }
+
+    if result.exit_code == 0 { expect rows.size == 2 }
+
+    // A label is never skipped, though one that may have been sent is named again.
+    if result.stderr.ends_with(stopped_at(2, 2)) { expect rows.size >= 1 }
+    expect run_command("run 1 lp").exit_code == 0
+  })
+}
