@@ -54,6 +54,12 @@ fn CtrlC.check(edit self, wait: Duration) -> Bool {
   @is_pressed
 }
 
+// If we adopt orphans, as a container's first process does, each piece's lookout becomes our child.
+// A long batch would run out of processes unless they were collected.
+fn collect_orphans() {
+  while Exec.reap() is :exited(_, _) | :killed(_, _) {}
+}
+
 // Runs one piece to its end, and returns its exit status as a shell would.
 fn send(folder: Path, words: Words, piece: Piece, edit ctrl_c: CtrlC) -> u8 {
   // The piece has one wrapper, which is written its bytes, and it only succeeds if that does.
@@ -132,6 +138,7 @@ fn send_pieces(folder: Path, words: Words, batch: Batch, signals: SignalQueue) -
     status = send(folder, words, piece, edit ctrl_c) catch e { complain(pacer_failed, "{e}") }
     if status != 0 { return stop_at(batch, next, status) }
     next = piece.after
+    collect_orphans()
   }
 
   0

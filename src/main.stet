@@ -33,6 +33,7 @@ claim never uses programs except [
   lookout.post,
   lookout.detach,
   feed.send,
+  feed.collect_orphans,
 ]
 
 // The line is only changed by these three, whose claims say that they hold the lock.

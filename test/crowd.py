@@ -493,6 +493,16 @@ def test_batches_and_reprints_share_the_printer():
             assert total <= burst + (int(at) - int(since)) // interval_ns
 
 
+def test_feed_that_adopts_orphans_collects_its_lookouts():
+    set_up("collector", "1ms", 2)
+    script = "cat /proc/$PPID/task/*/children | wc -w"
+    feed = start_feed(b"^XA^XZ" * 60, "sh", "-c", script, preexec_fn=adopt_orphans)
+    code, output, _ = outcome(feed)
+
+    # A few may still be waiting for the lock, but not one for each piece.
+    assert code == 0 and min(map(int, output.split()[30:])) < 15
+
+
 for name, test in list(globals().items()):
     if name.startswith("test_"):
         try:
