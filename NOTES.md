@@ -34,7 +34,7 @@
 - `status` shows a job's program and not its arguments, which may hold a customer's address. AGE is the time since it joined the line.
 - `feed` refuses a missing command, a folder that isn't set up and a call from inside the running job before it reads its input. The rest is judged by the burst as it is once the input has ended, which also fixes the size of the pieces.
 - A second `^XA` inside a label starts nothing, and `^XZ` or `^PQ` outside one counts for nothing.
-- A piece reaches its command as a private file with no name, on the disk of the printer's folder, so that it's whole even if `feed` is killed. If there's no room for it, the batch stops with 125.
+- A piece reaches its command as a private file with no name, on the disk of the printer's folder, so that it's whole even if `feed` is killed. If there's no room for it, the batch stops with 125. A piece that's killed just as it makes that file can leave an empty `tmp-…` in the folder, which is safe to remove.
 - Whatever stops a batch once it has begun, such as a damaged line.json or a command that has gone missing, gives `run`'s exit code for that, and the line that says where to go on. `feed` can't tell whether the command left its own last line unfinished.
 - After Ctrl-C, a waiting piece leaves the line, and `feed` waits for a running one to end. If that fails, `feed` exits with its status. If it succeeds, `feed` names the next label and exits with 130, or with 0 if there's none. SIGINT isn't passed on if it's sent to `feed` alone, and does nothing if the caller ignores it. While `feed` is still reading or checking its input, Ctrl-C just ends it, with nothing sent.
 - A piece counts as running from its last look at `feed`, an instant before its command starts. One that's called off between paying and then doesn't get its labels back.

@@ -25,7 +25,7 @@ which shows the bucket and the line:
     1        4312      10   1s  true
 
 - When its turn comes, the wrapper becomes the command, which so has your input, output, signals and exit status. The wrapper's own codes are 125 if it refuses or fails, 126 if the command can't be run, and 127 if it isn't found.
-- **A batch that's larger than the burst is refused,** so split it.
+- **A batch that's larger than the burst is refused,** so use `feed`, or split it.
 - **A command's labels count until it has ended,** since it may send them at any moment. A job pays when it goes. While its command runs or is suspended, the bucket fills no higher than the burst less its labels, or not at all if a lowered burst leaves no room. It fills to the burst again from the command's end, even if that failed or was killed.
 - **So a command that stays running while the printer prints costs time.** At the limit above, one that sends 10 labels and waits 5s for them to come out leaves the bucket empty, and the next 10 wait another 5s. That's half the printer's speed. To keep full speed, use batches of up to half the burst, or a command that ends as soon as it has sent.
 - **Wrap only the command that prints.** Two wrappers for one printer in a pipeline can wait for each other until one is killed.
@@ -33,10 +33,29 @@ which shows the bucket and the line:
 - Each printer has a folder: `--dir`, or else `$LABEL_PACER_DIR`, or else /var/lib/label-pacer. For several users, give it to a group that they share, with mode 2775, and run `setup` under `umask 002`.
 - The callers have to be on one machine, and see each other in /proc, so not in separate containers or under `hidepid`.
 
+## Feeding a large batch
+`label-pacer feed [--piece N] [--from N] [--] COMMAND...` reads a ZPL file of up to 256 MiB from standard input, and then runs the command once for each piece of it, with just that piece as its input.
+
+    printf '^XA^FD%s^FS^XZ\n' $(seq 12) | label-pacer feed cat
+
+- **A label runs from `^XA` to the next `^XZ`.** Bytes outside labels go with the next label, or else the last. It costs one copy, or the largest number that comes straight after a `^PQ` in it, with 0 counting as 1.
+- **Only those three marks are interpreted,** in upper or lower case. So binary graphics, a changed caret or a block that prints nothing can be miscounted.
+- A piece has as many labels as come to at most `--piece` copies, which is half the burst by default. A label with more than that goes alone.
+- Each piece is an ordinary job, which joins the back of the line once the one before has ended. So a reprint waits for one piece at most.
+- `feed` exits with 125, and sends nothing, if the input is too large, has no label or ends inside one, if a label that's to be sent has more copies than the burst, or if `--piece` or `--from` is out of range.
+
+If a piece fails, is killed or no longer fits the burst, or you press Ctrl-C, no later piece is sent. `feed` exits with the piece's status, or 128 plus the signal, or 125 for the burst, and names the first label that isn't known to have been sent:
+
+    label-pacer: stopped at label 41 of 120, so check the printer and go on with --from 41
+
+Labels are numbered from 1 at the start of the input, whatever their copies. If `feed` itself is killed, a waiting piece leaves the line, and a running one carries on with all its input.
+
 ## How it works
 The folder's line.json holds the limit, the bucket, the line and the kernel's boot id. A wrapper locks the folder, decides, replaces the file whole, and unlocks before it sleeps. Time is measured from the boot, so the date plays no part. A job is known by its process number and start time, and is dropped once /proc no longer shows it. After a restart the line is empty, and the bucket fills from nothing, starting when the machine came up.
 
 Just before it becomes the command, a wrapper leaves a *lookout*, which `ps` shows as `/proc/self/exe --dir=FOLDER lookout PID STARTED`. It has a session of its own and none of your streams. It looks for the command's end every 20ms, puts that time on record and exits, so that an idle bench refills. If nothing saw the end, as when the lookout was killed too, the command counts as ending when the next job finds it gone.
+
+`feed` starts a wrapper for each piece, which `ps` shows as `/proc/self/exe --dir=FOLDER piece …` until it becomes the command. That wrapper copies the piece from a pipe to a file with no name in the printer's folder, and gives up its wait if the pipe closes. `feed` keeps the whole input in memory, with 8 bytes more for each label.
 
 ## What's proved, and what's tested
 Proved of the decision, given what the clock and /proc say (src/line.stet and src/promises.stet):
@@ -54,9 +73,15 @@ Proved of the program around it (src/store.stet, src/machine.stet, src/turn.stet
 - A lookout records an end only for a process that it found gone, and with a time that it read afterward. It saves the loaded line with just that end on it.
 - Only those three save the file, and each holds one exclusive lock from before its load until after its save. That lock is only taken inside a call that catches Ctrl-Z.
 
+Proved of feeding (src/zpl.stet, src/batch.stet, src/feed.stet and src/main.stet):
+- In an input that's accepted, the labels and their copies are just those that the three marks give, and none that's to be sent has more copies than the burst that it was checked against.
+- A piece has whole labels, just their bytes and the sum of their copies, and as many labels as fit. The pieces, joined in order, are exactly the input from the chosen label up to any stop, or to its end.
+- `feed` starts each piece's wrapper once, in order, and only after the one before has exited with 0. It writes that wrapper nothing but the piece. A batch only succeeds if every piece did, and otherwise it's reported as stopping at the first label of the first piece that didn't.
+- A piece's wrapper starts its command by the same code as `run`, so all that's proved above holds for it. That it's told the piece's copies, and that all the piece's bytes reach the command, is only tested.
+
 These proofs say what happens if a call succeeds, and not that it does, or that a wait ends. They stop at the calls to the system, and take Stet's own claims about locks, saves and JSON as given. So the rest is only tested:
-- On a simulated machine: that the lock keeps callers apart, `setup` among them; that waiters wake up and get their turn; that a lookout is left for the right job, and an end is taken as at most 100ms late; kills, power cuts and disk failures during a save; changes of the date; a file from an earlier boot; reading the command line; parsing /proc; and what `status` prints.
-- With the built program: that the boot id and the clock are the kernel's; zombies, suspended waiters and a reused process number; that Ctrl-Z leaves the lock free; 200 callers at once, with some killed; that a lookout outlives a kill of the job's group, is no child of the command, holds none of its streams, and exits; refusing a wrapper just if it's inside a running job; and passing on arguments, input, variables, signal settings and exit status.
+- On a simulated machine: that the lock keeps callers apart, `setup` among them; that waiters wake up and get their turn; that a lookout is left for the right job, and an end is taken as at most 100ms late; kills, power cuts and disk failures during a save; changes of the date; a file from an earlier boot; reading the command line; parsing /proc; what `status` prints; and for `feed`, which inputs are refused, its messages and exit codes, batches that take turns, and Ctrl-C, a kill or a disk failure partway.
+- With the built program: that the boot id and the clock are the kernel's; zombies, suspended waiters and a reused process number; that Ctrl-Z leaves the lock free; 200 callers at once, with some killed; that a lookout outlives a kill of the job's group, is no child of the command, holds none of its streams, and exits; refusing a wrapper just if it's inside a running job; passing on arguments, input, variables, signal settings and exit status; and for `feed`, the largest input, several batches among reprints, Ctrl-C and Ctrl-Z, and that killing it stops a waiting piece and spares a running one.
 
 Checked at run time: the ranges of the numbers on the command line and in line.json, and any arithmetic or index that the compiler couldn't prove safe.
 
