@@ -68,10 +68,6 @@ pub fn Batch.piece_at(self, first: Size) -> Piece {
 
   var copies: Labels = @labels[first].copies, after = first + 1
   while after < @labels.size and copies + @labels[after].copies <= @most_copies {
-    invariant first < after <= @labels.size
-    invariant copies == @labels[first..after].sum(label => label.copies)
-    invariant copies <= @most_copies or after == first + 1
-
     copies += @labels[after].copies
     after += 1
   }
@@ -89,6 +85,7 @@ pub fn pieces_join_up(batch: Batch, count: Size) -> ProofOnly<Bool> {
   spec var joined: [u8] = []
   var next = batch.first
   for _ in 0..count {
+    // What's been sent is always the input up to the next label.
     invariant batch.first <= next <= batch.labels.size
     invariant start <= zpl.start_of(batch.labels, next) <= batch.input.size
     invariant joined == batch.input[start..zpl.start_of(batch.labels, next)]

@@ -102,8 +102,6 @@ fn find_mark(input: Input, from: Size, first: u8, second: u8) -> Size? {
   claim if result is some(at) { from <= at and at + 3 <= input.size }
 
   for at in from..input.size {
-    invariant next_mark(input, at, first, second) == next_mark(input, from, first, second)
-
     if is_mark(input, at, first, second) { return at }
   }
 
@@ -116,7 +114,6 @@ fn number_at(input: Input, from: Size) -> Int {
 
   var number = 0, at = from
   while at < input.size and input[at].is_digit() {
-    invariant 0 <= number <= too_many
     invariant min(with_digits(number, input, at), too_many)
       == min(with_digits(0, input, from), too_many)
 
@@ -133,8 +130,6 @@ fn copies_between(input: Input, open: Size, close: Size) -> Copies {
 
   var copies = 1
   for at in open..close {
-    invariant copies == min(quantity(input, open, at), too_many)
-
     if is_mark(input, at, 'p', 'q') { copies = max(copies, number_at(input, at + 3)) }
   }
 
