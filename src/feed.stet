@@ -147,6 +147,10 @@ fn send_pieces(folder: Path, words: Words, batch: Batch, signals: SignalQueue) -
 // Returns the exit code.
 pub fn send_batch(folder: Path, words: Words, batch: Batch) -> u8 {
   claim never uses io.lock
+  claim send_pieces.calls.size <= 1
+  claim if succeeds {
+    last send_pieces(folder, words, batch, _) returned exit_code and exit_code == result
+  }
 
   // A shell has what it starts with `&` ignore Ctrl-C, which the queue would catch regardless.
   caught: List<SignalKind> = if machine.ignores(:int) { [:chld] } else { [:chld, :int] }
