@@ -1,8 +1,7 @@
 # Notes
 
 ## Open questions
-- **Should Ctrl-C on `feed` also end a shell loop around it?** `feed` exits with 130, as the ticket has it for a piece that's killed, and doesn't die of the signal itself. So in a script, bash goes on with `for f in *.zpl; do label-pacer feed lp < $f; done` unless `|| break` follows the `feed`.
-- **Does any print command need blocked signals passed on by `feed`?** A piece's command starts with none blocked, where `run` keeps the caller's. That falls short of rule 6. Stet's runtime clears them for every child, and has no call that blocks one. `label-pacer feed env --block-signal=USR1 lp` puts one back.
+- **Should the last look of `run --wait` go past a job that's waiting ahead?** The ticket has it go if no command is running and the bucket has its labels. But those may be the labels that a big batch is waiting for, and a stream of `--wait 0s` jobs could then keep it waiting for good. That breaks rule 4, so such a job gives up.
 
 ## Rules that must always hold
 1. **The printer is never rushed.** In any stretch of time under one limit, all callers together are let go with no more than the burst, plus one label for each interval that has passed. The printer gets no more than that either, whenever each command sends its labels between its start and its end. The limits of that are below: a lowered burst, a damaged file and a hidden process.
@@ -10,15 +9,20 @@
 3. **A killed job never holds up the line,** even if its process number is reused, or it died while saving.
 4. **Nobody jumps the queue,** so a big batch gets its turn however many small ones keep coming.
 5. **Commands run one at a time, and only once their labels are on record.**
-6. **My command behaves as it does without the wrapper:** the same arguments, input, output and exit status.
+6. **My command behaves as it does without the wrapper:** the same arguments, input, output and exit status. One accepted limit is that a piece's command starts with no signals blocked.
 7. **The pieces that `feed` sends, joined in order, are exactly my input from the chosen label until the batch ends or stops.** No label is lost, repeated or divided between pieces, and each piece pays for all of its copies.
 8. **Feeding never rushes the printer, jumps the queue or overlaps another command.** Each piece is an ordinary job, under all of these rules.
+9. **A job that gives up has run nothing, has paid nothing and holds nobody up.**
+10. **The time limit never touches a command that has started.**
 
 ## Other rules that a user would notice
 - Wrappers that start at almost the same moment join the line in whichever order they get the lock.
 - The bucket starts empty after the first `setup`, and after one that changes the limit. Repeating the same limit changes nothing.
 - An interval is from 1us to 24h, and a batch or a burst is from 1 to 1,000,000 labels.
 - A command that declares more labels than the burst is refused at once, and so is a waiter whose batch no longer fits a lowered burst. One that's already running carries on, and may still send its whole batch.
+- If somebody else holds the lock, the last look of `run --wait` tries for it until 700ms past the time. The job then gives up, though the printer may be free, or is refused if line.json calls for that.
+- The time of `--wait` runs on while the job or the machine is suspended. A job that's resumed too late takes its last look then, and may go.
+- Giving up can take over a second if the disk stalls in the job's own save. A blocked standard error puts off the message and the exit. The job has left the line by then, unless it couldn't get the lock.
 - A running command has no time limit, since cutting a print short is worse than a wait. A job that hangs stops the line until it's killed. That includes one that waits for a wrapper behind it, as in `label-pacer run 1 a | label-pacer run 1 b` or `b < <(label-pacer run 1 a)`, or for a nested wrapper that has lost both its parent and its variables.
 - A job may wait for a second printer. If a job on A wraps one on B while another on B wraps one on A, both lines stand still until one is killed.
 - Labels aren't given back if the command fails or is killed, since some may have printed. A command that's missing or isn't executable is refused before it joins the line.
@@ -36,6 +40,6 @@
 - A second `^XA` inside a label starts nothing, and `^XZ` or `^PQ` outside one counts for nothing.
 - A piece reaches its command as a private file with no name, on the disk of the printer's folder, so that it's whole even if `feed` is killed. If there's no room for it, the batch stops with 125. A piece that's killed just as it makes that file can leave an empty `tmp-…` in the folder, which is safe to remove.
 - Whatever stops a batch once it has begun, such as a damaged line.json or a command that has gone missing, gives `run`'s exit code for that, and the line that says where to go on. `feed` can't tell whether the command left its own last line unfinished.
-- After Ctrl-C, a waiting piece leaves the line, and `feed` waits for a running one to end. If that fails, `feed` exits with its status. If it succeeds, `feed` names the next label and exits with 130, or with 0 if there's none. SIGINT isn't passed on if it's sent to `feed` alone, and does nothing if the caller ignores it. While `feed` is still reading or checking its input, Ctrl-C just ends it, with nothing sent.
+- After Ctrl-C, a waiting piece leaves the line, and `feed` waits for a running one to end. If that fails, `feed` names its first label, and if it succeeds, the next. Either way `feed` then dies of SIGINT, unless the batch was all sent, when it exits with 0. A SIGINT that's sent to a piece alone is an ordinary kill. SIGINT isn't passed on if it's sent to `feed` alone, and does nothing if the caller ignores it. While `feed` is still reading or checking its input, Ctrl-C just ends it, with nothing sent.
 - A piece counts as running from its last look at `feed`, an instant before its command starts. One that's called off between paying and then doesn't get its labels back.
 - If the caller of `feed` ignores SIGPIPE, as systemd has a service do, each piece is started through /bin/sh so that its command does too. That shell may add variables such as PWD, and drop those whose names it doesn't allow.
