@@ -44,9 +44,11 @@ which shows the bucket and the line:
 - Each piece is an ordinary job, which joins the back of the line once the one before has ended. So a reprint waits for one piece at most.
 - `feed` exits with 125, and sends nothing, if the input is too large, has no label or ends inside one, if a label that's to be sent has more copies than the burst, or if `--piece` or `--from` is out of range.
 
-If a piece fails, is killed or no longer fits the burst, or you press Ctrl-C, no later piece is sent. `feed` exits with the piece's status, or 128 plus the signal, or 125 for the burst, and names the first label that isn't known to have been sent:
+If a piece fails, is killed or no longer fits the burst, or you press Ctrl-C, no later piece is sent. `feed` names the first label that isn't known to have been sent:
 
     label-pacer: stopped at label 41 of 120, so check the printer and go on with --from 41
+
+It then exits with the piece's status, or 128 plus the signal, or 125 for the burst. If Ctrl-C stopped the batch, it dies of SIGINT whatever the piece's status, which also ends a shell loop around it. A batch that was all sent exits with 0 even after Ctrl-C, so that loop goes on.
 
 Labels are numbered from 1 at the start of the input, whatever their copies. If `feed` itself is killed, a waiting piece leaves the line, and a running one carries on with all its input.
 

@@ -3,7 +3,7 @@
 import exec { DetachedResult, Exec }
 import io
 import net { Net }
-import sockets { SignalQueue }
+import sockets { SignalQueue, Signals }
 import unix { Process, SignalKind }
 import ./batch { Batch, Piece }
 import ./exit { complain, interrupted, pacer_failed }
@@ -110,7 +110,7 @@ spec fn is_next(batch: Batch, index: Size) -> Bool {
     or (last send(_, _, piece, _) returned 0 and piece.after == index)
 }
 
-fn send_pieces(folder: Path, words: Words, batch: Batch, signals: SignalQueue) -> u8 {
+fn send_pieces(folder: Path, words: Words, batch: Batch, edit ctrl_c: CtrlC) -> u8 {
   // Each piece starts where the one before ended, and only once that has succeeded.
   claim before send(printer, command, piece, _) {
     printer == folder
@@ -129,7 +129,7 @@ fn send_pieces(folder: Path, words: Words, batch: Batch, signals: SignalQueue) -
       or (last Batch.piece_at(_, index) returned _ and not last send(_, _, _, _) returned 0)
   }
 
-  var next = batch.first, ctrl_c = CtrlC { signals }
+  var next = batch.first
   while next < batch.labels.size {
     invariant batch.first <= next <= batch.labels.size and is_next(batch, next)
 
@@ -144,7 +144,7 @@ fn send_pieces(folder: Path, words: Words, batch: Batch, signals: SignalQueue) -
   0
 }
 
-// Returns the exit code.
+// Returns the exit code. If Ctrl-C stopped the batch, the program dies of that in place of exiting.
 pub fn send_batch(folder: Path, words: Words, batch: Batch) -> u8 {
   claim never uses io.lock
   claim send_pieces.calls.size <= 1
@@ -152,7 +152,23 @@ pub fn send_batch(folder: Path, words: Words, batch: Batch) -> u8 {
     last send_pieces(folder, words, batch, _) returned exit_code and exit_code == result
   }
 
+  // A batch that was all sent ends with 0, whatever was pressed.
+  claim before Signals.exit_with_signal(signal) {
+    signal is :int
+      and last CtrlC.check(_, _) returned true
+      and last send_pieces(_, _, _, _) returned exit_code
+      and exit_code != 0
+  }
+
   // A shell has what it starts with `&` ignore Ctrl-C, which the queue would catch regardless.
   caught: List<SignalKind> = if machine.ignores(:int) { [:chld] } else { [:chld, :int] }
-  sockets.receive_signals(caught, signals => send_pieces(folder, words, batch, signals))
+  sockets.receive_signals(caught, signals => {
+    var ctrl_c = CtrlC { signals }
+    exit_code = send_pieces(folder, words, batch, edit ctrl_c)
+
+    // A shell only leaves its loop if we die of the signal. We look once more, since the piece may
+    // have died of it before we noticed.
+    if exit_code != 0 and ctrl_c.check(0s) { Signals.exit_with_signal(:int) }
+    exit_code
+  })
 }

@@ -417,17 +417,40 @@ def test_ctrl_c_stops_a_batch():
         feed = start_feed(b"^XAa^XZ^XAb^XZ", "cat", preexec_fn=as_foreground_job)
         wait_until(lambda: len(pids_in_line()) == 2)
         press(feed.pid, signal.SIGINT)
-        assert outcome(feed) == (130, b"", stopped_at(1, 2))
+        assert outcome(feed) == (-signal.SIGINT, b"", stopped_at(1, 2))
         assert pids_in_line() == [holder.pid]
     holder.stdin.close()
 
     # The command dies of it, or catches it and then fails or succeeds.
-    for trap, code, number in [("-", 130, 1), ("'exit 3'", 3, 1), ("'exit 0'", 130, 2)]:
+    for trap, number in [("-", 1), ("'exit 3'", 1), ("'exit 0'", 2)]:
         script = f"trap {trap} INT; echo; while :; do sleep 0.01; done"
         feed = start_feed(b"^XAa^XZ^XAb^XZ", "sh", "-c", script, preexec_fn=as_foreground_job)
         assert feed.stdout.readline() == b"\n"
         os.killpg(feed.pid, signal.SIGINT)
-        assert outcome(feed) == (code, b"", stopped_at(number, 2))
+        assert outcome(feed) == (-signal.SIGINT, b"", stopped_at(number, 2))
+
+
+def test_ctrl_c_ends_a_shell_loop_around_feed():
+    set_up("loop", "1ms", 2)
+    with open("two.zpl", "w") as file:
+        file.write("^XAa^XZ^XAb^XZ")
+    script = 'for n in 1 2; do "$PROGRAM" feed sh -c "cat; kill -INT 0" < two.zpl; done; echo went on'
+    options = {"capture_output": True, "preexec_fn": as_foreground_job, "timeout": PATIENCE}
+    for _ in range(50):  # Either the signal or the piece's end may be noticed first.
+        done = subprocess.run(["bash", "-c", script], **options)
+        assert (done.returncode, done.stdout) == (-signal.SIGINT, b"^XAa^XZ")
+        assert done.stderr == stopped_at(1, 2)
+
+
+def test_feed_only_dies_of_a_ctrl_c_that_stopped_its_batch():
+    set_up("spared", "1ms", 2)
+    for script, expected in [
+        ("trap '' INT; kill -INT 0", (0, b"", b"")),
+        ("kill -INT $$", (130, b"", stopped_at(1, 1))),
+        ("exit 130", (130, b"", stopped_at(1, 1))),
+    ]:
+        feed = start_feed(b"^XA^XZ", "sh", "-c", script, preexec_fn=as_foreground_job)
+        assert outcome(feed) == expected
 
 
 def test_batch_goes_on_through_a_ctrl_c_that_its_caller_ignores():
