@@ -5,6 +5,9 @@ import system
 // As with env and timeout, our own failures use a code that print commands seldom do.
 pub const pacer_failed: u8 = 125
 
+// As with timeout, the time was up.
+pub const gave_up: u8 = 124
+
 // What a shell reports for Ctrl-C.
 pub const interrupted: u8 = 130
 

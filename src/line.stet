@@ -24,6 +24,7 @@ pub type Answer =
   | printer_busy(running: Job)          // It's this job's turn once that command has ended.
   | short_of_labels(micros: Int)        // It's this job's turn once the bucket has refilled.
   | too_large(burst: Labels)            // The bucket can never hold this batch.
+  | gave_up                             // Its time is up and it can't go, so it has left the line.
 
 // All that the wrappers share. Its times and processes belong to `boot`.
 pub type Line {
@@ -105,8 +106,9 @@ pub fn Line.set_limit(edit self, limit: Limit, now: Now) {
   if limit != @bucket.limit { @bucket = Bucket.empty(limit, now.uptime) }
 }
 
-// Puts the job at the back of the line unless it's in it, and decides whether it may go.
-pub fn Line.ask(edit self, job: Job, now: Now, census: Census) -> Answer {
+// Puts the job at the back of the line unless it's in it, and decides whether it may go. From its
+// deadline on, a job that can't go leaves in the same step, so nobody finds it in their way.
+pub fn Line.ask(edit self, job: Job, now: Now, census: Census, deadline: Int? = none) -> Answer {
   // A job goes exactly when nobody who's alive is in its way, and the bucket has its labels.
   claim if not census.gone.has(job.process) {
     (result is :go)
@@ -123,6 +125,13 @@ pub fn Line.ask(edit self, job: Job, now: Now, census: Census) -> Answer {
   // It's only refused if it's larger than the burst, and never told to wait longer than it has to.
   claim (result is :too_large(_)) == (job.labels > @bucket.limit.burst)
   claim if result is :short_of_labels(micros) { micros == cost(self, job) - credit(self, now) }
+
+  // It never gives up early, and is never told to wait once its time is up.
+  claim if deadline is some(time) and now.uptime >= time {
+    result is :go | :too_large(_) | :gave_up
+  } else {
+    result is not :gave_up
+  }
 
   // A command has the printer until it's gone.
   claim if old @boot == now.boot
@@ -149,11 +158,19 @@ pub fn Line.ask(edit self, job: Job, now: Now, census: Census) -> Answer {
   // suspended command does, since it may be halfway through a label.
   ahead = @waiting[..place].filter(other => not census.suspended.has(other.process))
   jobs_ahead = ahead.size + if @running is none { 0 } else { 1 }
-  if ahead.last() is some(next) { return :behind(next, jobs_ahead) }
-  if @running is some(running) { return :printer_busy(running) }
-  if @bucket.spend(job.labels, now.uptime) is some(micros) { return :short_of_labels(micros) }
+  answer: Answer = if ahead.last() is some(next) {
+    :behind(next, jobs_ahead)
+  } else if @running is some(running) {
+    :printer_busy(running)
+  } else if @bucket.spend(job.labels, now.uptime) is some(micros) {
+    :short_of_labels(micros)
+  } else {
+    @running = job
+    :go
+  }
 
+  is_time_up = deadline is some(time) and now.uptime >= time
+  if answer is not :go and not is_time_up { return answer }
   _ = @waiting.remove(place)
-  @running = job
-  :go
+  if answer is :go { :go } else { :gave_up }
 }

@@ -116,3 +116,39 @@ test "a burst that's lowered below a running batch leaves no room until that has
   expect line.available(at(1000)) == 0
   expect line.ask(job(2, 1), at(1000), without([job(1, 5)])) == :short_of_labels(10)
 }
+
+test "a job waits until its deadline, and then goes or leaves" {
+  var line = Line.new(limit, at(0))
+  expect line.ask(job(1, 5), at(39), Census {}, deadline: 40) == :short_of_labels(11)
+  (now, answer, jobs, left): (Uptime, Answer, List<Job>, Int) =
+    each((40, :gave_up, [], 4), (49, :gave_up, [], 4), (50, :go, [job(1, 5)], 0))
+  expect line.ask(job(1, 5), at(now), Census {}, deadline: 40) == answer
+  expect line.jobs() == jobs and line.available(at(now)) == left
+}
+
+test "a job that gives up at its first look leaves the line as it was" {
+  var line = Line.new(limit, at(0))
+  if each(false, true) { expect line.ask(job(1, 1), at(10), Census {}) == :go }
+  before = copy line
+  expect line.ask(job(2, 2), at(10), Census {}, deadline: 10) == :gave_up
+  expect line == before
+  expect line.ask(job(2, 6), at(10), Census {}, deadline: 10) == :too_large(5)
+}
+
+test "a last look only goes past a waiter who's dead or suspended" {
+  var line = Line.new(limit, at(0))
+  (big, small) = (job(1, 5), job(2, 1))
+  _ = line.ask(big, at(20), Census {})
+  expect line.ask(small, at(20), Census {}, deadline: 0) == :gave_up
+  expect line.jobs() == [big]
+  census = each(without([big]), Census { suspended: [big.process] })
+  expect line.ask(small, at(20), census, deadline: 0) == :go
+}
+
+test "those around a job that gives up keep their order" {
+  var line = Line.new(limit, at(0))
+  (a, b, c) = (job(1, 5), job(2, 5), job(3, 5))
+  for newcomer in [a, b, c] { _ = line.ask(newcomer, at(0), Census {}) }
+  expect line.ask(b, at(10), Census {}, deadline: 10) == :gave_up
+  expect line.waiting == [a, c]
+}

@@ -9,7 +9,7 @@ import system
 import ./batch
 import ./bucket { Interval, Labels, Limit }
 import ./ctrl_z
-import ./exit { complain, interrupted, pacer_failed }
+import ./exit { complain, gave_up, interrupted, pacer_failed }
 import ./feed
 import ./handover
 import ./launch { Launcher, Words }
@@ -23,7 +23,7 @@ import ./zpl
 
 // No command is started until its job has been let go.
 claim before Launcher.replace(_, launched) {
-  last turn.wait_for_turn(_, job) returned _ and job == launched
+  last turn.wait_for_turn(_, job, _) returned _ and job == launched
 }
 
 claim never uses programs except [
@@ -66,7 +66,7 @@ data Options {
 
 type Action =
   | setup(Setup)  // set the limit that every caller shares
-  | run(labels: Labels, command: cli.Rest)  // wait for a turn, and then run the command
+  | run(labels: Labels, command: cli.Rest, Run)  // wait for a turn, and then run the command
   | feed(program: Text, arguments: cli.Rest, Feed)  // send the input's ZPL labels in paced pieces
   | status  // show the bucket and the line
   | lookout(pid: Pid, started: Int, Lookout)  // record when a job ends (`run` starts this itself)
@@ -75,6 +75,10 @@ type Action =
 data Setup {
   interval: Duration,  // the time that the printer needs for each label, such as 500ms
   burst: Labels,       // how many labels it can take at once
+}
+
+data Run {
+  wait: Duration?,  // give up, with 124, if the command can't start within this time
 }
 
 data Feed {
@@ -92,6 +96,7 @@ data Piece {
 
 Options is cli.Cli { dir as "--dir FOLDER", action as "COMMAND" }
 Setup is cli.Cli { interval as "--interval TIME", burst as "--burst LABELS" }
+Run is cli.Cli { wait as "--wait TIME" }
 Feed is cli.Cli { piece as "--piece N", from as "--from N" }
 
 fn set_up(folder: Path, options: Setup) -> u8 {
@@ -135,17 +140,26 @@ fn refuse_nesting(folder: Path, pid: Pid) {
 }
 
 // Returns once the job's command may start.
-fn take_printer(folder: Path, job: Job) {
-  turn.wait_for_turn(folder, job)
+fn take_printer(folder: Path, job: Job, deadline: Int?) {
+  turn.wait_for_turn(folder, job, deadline)
   lookout.post(folder, job.process)
   turn.sleep_until(machine.tick_after_joining(job))
 }
 
 // Doesn't return if the command starts. Its input is the piece, if there is one.
-fn run(folder: Path, labels: Labels, rest: [Text], piece: read io.File? = none) -> u8 {
+fn run(
+  folder: Path,
+  labels: Labels,
+  rest: [Text],
+  deadline: Int? = none,
+  piece: read io.File? = none,
+) -> u8 {
   // The job is this very process, and asks this printer for all the labels that it was told of.
-  claim before turn.wait_for_turn(printer, job) {
-    printer == folder and job.labels == labels and last machine.this_process() returned job.process
+  claim before turn.wait_for_turn(printer, job, until) {
+    printer == folder
+      and job.labels == labels
+      and until == deadline
+      and last machine.this_process() returned job.process
   }
 
   words = Words.of(copy if rest.first() == "--" { rest[1..] } else { rest })
@@ -156,9 +170,9 @@ fn run(folder: Path, labels: Labels, rest: [Text], piece: read io.File? = none) 
   job = Job { process: machine.this_process(), labels, program, joined: machine.now().uptime }
   refuse_nesting(folder, job.process.pid)
   if piece is not none {
-    handover.while_wanted(() => take_printer(folder, job))
+    handover.while_wanted(() => take_printer(folder, job, deadline))
   } else {
-    take_printer(folder, job)
+    take_printer(folder, job, deadline)
   }
 
   match Launcher.replace(words, job, piece) {
@@ -167,8 +181,17 @@ fn run(folder: Path, labels: Labels, rest: [Text], piece: read io.File? = none) 
   }
 }
 
+fn run_as_asked(folder: Path, labels: Labels, rest: [Text], options: Run) -> u8 {
+  wait = options.wait else return run(folder, labels, rest)
+  if not (0s <= wait <= 24h) {
+    return complain(pacer_failed, "--wait has to be from 0s to 24h")
+  }
+
+  run(folder, labels, rest, deadline: machine.now().uptime + wait.micros())
+}
+
 fn run_piece(folder: Path, size: Size, copies: Labels, rest: [Text]) -> u8 {
-  run(folder, copies, rest, handover.receive(folder, size)) catch turn.TooLarge(piece) {
+  run(folder, copies, rest, piece: handover.receive(folder, size)) catch turn.TooLarge(piece) {
     complain(pacer_failed, "the burst is now {piece.burst}, so a piece of {copies} no longer fits")
   }
 }
@@ -227,7 +250,7 @@ fn main() -> u8 {
 
   match options.action {
     :setup(setup) => set_up(folder, setup)
-    :run(labels, command) => run(folder, labels, command.texts())
+    :run(labels, command, how) => run_as_asked(folder, labels, command.texts(), how)
     :piece(copies, command, piece) => run_piece(folder, piece.size, copies, command.texts())
     :feed(program, arguments, how) => feed_input(folder, [program] + arguments.texts(), how)
     :status => show_status(folder)
@@ -245,6 +268,7 @@ fn main() -> u8 {
         "--piece has to be from 1 to the burst, which is {burst}"
       batch.Refusal(:label_too_large(number, burst)) =>
         "label {number} has more copies than the burst, which is {burst}"
+      turn.GaveUp(_) => return complain(gave_up, "gave up waiting, and nothing was sent")
       handover.CalledOff(_) => return interrupted
       io.Error(cause) => "{cause}"
       error.Error(cause) => "{cause}"

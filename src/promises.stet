@@ -41,9 +41,10 @@ spec fn is_next(line: Line, job: Job, now: Now, census: Census) -> Bool {
 
 spec fn keeps_order(earlier: [Job], later: [Job], job: Job, answer: Answer) -> Bool {
   if earlier.find_where(other => other.process == job.process) is some(place) {
-    later == if answer is :go { earlier[..place] + earlier[place + 1..] } else { earlier }
+    later
+      == if answer is :go | :gave_up { earlier[..place] + earlier[place + 1..] } else { earlier }
   } else {
-    later == if answer is :go | :too_large(_) { earlier } else { earlier + [job] }
+    later == if answer is :go | :too_large(_) | :gave_up { earlier } else { earlier + [job] }
   }
 }
 
@@ -55,7 +56,11 @@ spec fn time_up_between(earlier: Now, later: Now) -> Int {
 // Something that a caller does to the line, with whatever the clock and /proc said at the time. A
 // lookout may record an end long after it saw it.
 pub data Step { now: Now, action: Action }
-pub type Action = ask(Job, Census) | set_limit(Limit) | record_end(ProcessId, seen: Uptime)
+
+pub type Action =
+  | ask(Job, Census, deadline: Int?)
+  | set_limit(Limit)
+  | record_end(ProcessId, seen: Uptime)
 
 // What a lookout does to the line.
 fn record_end(edit line: Line, process: ProcessId, seen: Uptime, now: Now) {
@@ -79,8 +84,8 @@ pub fn printer_is_never_rushed(take line: Line, start: Now, steps: [Step]) -> Pr
       <= limit.burst * limit.interval + elapsed
 
     match step.action {
-      :ask(job, census) => {
-        answer = line.ask(job, step.now, census)
+      :ask(job, census, deadline) => {
+        answer = line.ask(job, step.now, census, deadline)
         spec labels += if answer is :go { job.labels } else { 0 }
         prove if answer is :go {
           most_credit(line, step.now) >= 0 and cost(line, job) == job.labels * limit.interval
@@ -117,8 +122,8 @@ pub fn setups_make_no_labels(take line: Line, start: Now, steps: [Step]) -> Proo
     spec elapsed += time_up_between(previous, step.now)
     spec previous = step.now
     match step.action {
-      :ask(job, census) => {
-        answer = line.ask(job, step.now, census)
+      :ask(job, census, deadline) => {
+        answer = line.ask(job, step.now, census, deadline)
         spec printing += if answer is :go { cost(line, job) } else { 0 }
       }
       :set_limit(limit) => line.set_limit(limit, step.now)
@@ -178,9 +183,9 @@ pub fn printer_gets_no_more_than_its_pace(
         spec received += labels
       }
       :step(step) => match step.action {
-        :ask(job, census) => {
+        :ask(job, census, deadline) => {
           if command is some(process) and census.gone.has(process) { unsent = 0 }
-          if line.ask(job, now, census) is :go {
+          if line.ask(job, now, census, deadline) is :go {
             command = job.process
             unsent = job.labels
             last_sent = none
@@ -219,8 +224,9 @@ spec fn credit_if_ended(line: Line, now: Now, end: Uptime?) -> Int {
 }
 
 // Takes a waiter who stays alive and awake, and any steps in the same boot. Until that waiter's own
-// request is let go, the only jobs that go are those that were ahead of it at the start. So however
-// many jobs come later, a big batch never has more to wait for than it had when it joined.
+// request is let go or gives up, the only jobs that go are those that were ahead of it at the
+// start. So however many jobs come later, and whatever their deadlines, a big batch never has more
+// to wait for than it had when it joined.
 pub fn nobody_jumps_the_queue(take line: Line, place: Size, steps: [Step]) -> ProofOnly<Bool> {
   require place < line.waiting.size
   require every step in steps { step.now.boot == line.boot }
@@ -233,12 +239,11 @@ pub fn nobody_jumps_the_queue(take line: Line, place: Size, steps: [Step]) -> Pr
     invariant is_only_behind(line.waiting, waiter, ahead)
 
     match step.action {
-      :ask(job, census) => {
+      :ask(job, census, deadline) => {
         if census.gone.has(waiter) or census.suspended.has(waiter) { break }
-        if line.ask(job, step.now, census) is :go {
-          if job.process == waiter { break }
-          if not ahead.has(job.process) { return proof_only(false) }
-        }
+        answer = line.ask(job, step.now, census, deadline)
+        if job.process == waiter and answer is :go | :gave_up { break }
+        if answer is :go and not ahead.has(job.process) { return proof_only(false) }
       }
       :set_limit(limit) => line.set_limit(limit, step.now)
       :record_end(process, seen) => {

@@ -98,9 +98,9 @@ pub fn set_up(folder: Path, limit: Limit) {
 }
 
 // Asks whether the job may go. What the answer changed is on the disk before it's returned.
-pub fn ask(folder: Path, job: Job) -> Answer {
+pub fn ask(folder: Path, job: Job, deadline: Int?) -> Answer {
   claim if succeeds and result is :go {
-    last Line.ask(_, job, _, _) returned :go
+    last Line.ask(_, job, _, _, _) returned :go
       and last save(_, written) returned _
       and written.running == job
   }
@@ -112,13 +112,14 @@ pub fn ask(folder: Path, job: Job) -> Answer {
   claim before machine.now() { load returned _ and machine.census returned _ }
   claim machine.census.calls.size <= 1
 
-  // There's one decision. It's given the line that was loaded, this job, the clock's reading, and
-  // the census of that line's jobs.
+  // There's one decision. It's given the line that was loaded, this job and its deadline, the
+  // clock's reading, and the census of that line's jobs.
   claim Line.ask.calls.size <= 1
-  claim before Line.ask(line, asker, now, census) {
+  claim before Line.ask(line, asker, now, census, until) {
     last load(_) returned loaded
       and loaded == line
       and asker == job
+      and until == deadline
       and last machine.now() returned reading
       and reading == now
       and last machine.census(jobs) returned found
@@ -128,12 +129,12 @@ pub fn ask(folder: Path, job: Job) -> Answer {
 
   // Nothing is saved but the line as the decision left it, with the bucket that paid.
   claim before save(_, written) {
-    any Line.ask(decided, _, _, _) returned _ { decided == written }
+    any Line.ask(decided, _, _, _, _) returned _ { decided == written }
   }
 
   // The answer is the decision's, and any change is saved, so a waiter's place is too.
   claim if succeeds {
-    any Line.ask(decided, _, _, _) returned answer {
+    any Line.ask(decided, _, _, _, _) returned answer {
       answer == result and (save returned _ or load returned decided)
     }
   }
@@ -142,7 +143,7 @@ pub fn ask(folder: Path, job: Job) -> Answer {
   saved = load(folder)
   census = machine.census(saved.jobs())
   var line = copy saved
-  answer = line.ask(job, machine.now(), census)
+  answer = line.ask(job, machine.now(), census, deadline)
   if line != saved { save(locked, line) }
   answer
 }

@@ -11,6 +11,9 @@ import ./store
 
 pub data TooLarge { labels: Labels, burst: Labels }
 
+// The job's time ran out before it could go.
+pub data GaveUp {}
+
 // How often a waiter looks in /proc for the job ahead of it.
 const watch_every = 50ms
 
@@ -48,38 +51,53 @@ pub fn retry_while_busy<R, E>(signals: SignalQueue, change: fn() -> R fails stor
   }
 }
 
-// Sleeps until the process is out of the way, as it may be already, or the time is up.
+// A deadline is an uptime. This is negative once it has passed.
+fn time_left(deadline: Int?) -> Duration {
+  if deadline is some(time) { (time - machine.now().uptime) * 1us } else { forever }
+}
+
+// Sleeps until the process is out of the way, as it may be already, or the time is up, or the
+// deadline comes.
 fn watch(
   signals: SignalQueue,
   process: ProcessId,
   time: Duration,
+  deadline: Int?,
   is_out_of_the_way: fn(Health) -> Bool,
 ) {
   for _ in 0..time / watch_every {
-    if is_out_of_the_way(machine.health_of(process)) { return }
-    ctrl_z.sleep(signals, watch_every)
+    left = time_left(deadline)
+    if left <= 0s or is_out_of_the_way(machine.health_of(process)) { return }
+    ctrl_z.sleep(signals, min(watch_every, left))
   }
 }
 
-fn ask_until_let_go(signals: SignalQueue, folder: Path, job: Job) {
-  claim if succeeds { last store.ask(folder, job) returned :go }
+fn ask_until_let_go(signals: SignalQueue, folder: Path, job: Job, deadline: Int?) {
+  claim if succeeds { last store.ask(folder, job, deadline) returned :go }
 
   loop {
-    match retry_while_busy(signals, () => store.ask(folder, job)) {
+    match retry_while_busy(signals, () => store.ask(folder, job, deadline)) {
       :go => return
-      :behind(next, jobs_ahead) =>
-        watch(signals, next.process, ask_every * jobs_ahead, health => health is not :alive)
+      :behind(next, jobs_ahead) => watch(
+        signals,
+        next.process,
+        ask_every * jobs_ahead,
+        deadline,
+        health => health is not :alive,
+      )
       :printer_busy(running) =>
-        watch(signals, running.process, ask_every, health => health is :gone)
-      :short_of_labels(micros) => ctrl_z.sleep(signals, min(micros * 1us, ask_every))
+        watch(signals, running.process, ask_every, deadline, health => health is :gone)
+      :short_of_labels(micros) =>
+        ctrl_z.sleep(signals, min(min(micros * 1us, ask_every), max(time_left(deadline), 0s)))
       :too_large(burst) => fail TooLarge { labels: job.labels, burst }
+      :gave_up => fail GaveUp {}
     }
   }
 }
 
 // Returns once the job's labels are paid for, and the file shows it as the running one.
-pub fn wait_for_turn(folder: Path, job: Job) {
-  claim if succeeds { last store.ask(folder, job) returned :go }
+pub fn wait_for_turn(folder: Path, job: Job, deadline: Int?) {
+  claim if succeeds { last store.ask(folder, job, deadline) returned :go }
 
-  ctrl_z.put_off(signals => ask_until_let_go(signals, folder, job))
+  ctrl_z.put_off(signals => ask_until_let_go(signals, folder, job, deadline))
 }
