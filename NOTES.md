@@ -20,7 +20,7 @@
 - The bucket starts empty after the first `setup`, and after one that changes the limit. Repeating the same limit changes nothing.
 - An interval is from 1us to 24h, and a batch or a burst is from 1 to 1,000,000 labels.
 - A command that declares more labels than the burst is refused at once, and so is a waiter whose batch no longer fits a lowered burst. One that's already running carries on, and may still send its whole batch.
-- If somebody else holds the lock, the last look of `run --wait` tries for it until 700ms past the time. The job then gives up, though the printer may be free, or is refused if line.json calls for that.
+- If somebody else holds the lock, the last look of `run --wait` tries for it for 700ms. The job then gives up, though the printer may be free, or is refused if line.json calls for that.
 - The time of `--wait` runs on while the job or the machine is suspended. A job that's resumed too late takes its last look then, and may go.
 - Giving up can take over a second if the disk stalls in the job's own save. A blocked standard error puts off the message and the exit. The job has left the line by then, unless it couldn't get the lock.
 - A running command has no time limit, since cutting a print short is worse than a wait. A job that hangs stops the line until it's killed. That includes one that waits for a wrapper behind it, as in `label-pacer run 1 a | label-pacer run 1 b` or `b < <(label-pacer run 1 a)`, or for a nested wrapper that has lost both its parent and its variables.

@@ -640,6 +640,52 @@ test "what run refuses, it refuses with --wait too" with scenarios {
   })
 }
 
+test "a job gives up within a second though the lock stays held" with scenarios {
+  (time, held_from) = each((0s, 0s), (3s, 0s), (3s, 1s))
+  with_printer(() => {
+    job = start_command("run --wait {time} 5 lp")
+    if held_from > 0s { wait(held_from) }
+    lock = io.lock("bench/")
+    expect job.wait_for_exit(time - held_from + 600ms) is none
+    expect job.wait_for_exit(300ms) == 124 and job.stderr() == gave_up_message
+
+    _ = take lock
+    expect job.stdout() == "" and seconds_let_go([queue("5 lp")], 0) == [5]
+  })
+}
+
+test "a last look waits for a lock that's only held for a moment" with scenarios {
+  with_printer(() => {
+    wait(1m)
+    lock = io.lock("bench/")
+    job = start_and_wait("run --wait 0s 5 lp", 600ms)
+    _ = take lock
+    expect seconds_let_go([job], 0) == [60]
+  })
+}
+
+test "a held lock doesn't turn a refusal into giving up" with scenarios {
+  with_printer(() => {
+    refused = run_command("run 6 lp")
+    _lock = io.lock("bench/")
+    expect run_command("run --wait 0s 6 lp") == refused
+
+    job = start_and_wait("run --wait 1s 1 lp", 500ms)
+    write_file("bench/line.json", "")
+    expect job.wait_for_exit(2s) == 125 and job.stderr().contains("damaged")
+  })
+}
+
+test "whatever fails, a job that gives up has run nothing and paid nothing" with scenarios {
+  with_printer(() => {
+    expect run_command("setup --interval 1h --burst 5").exit_code == 0
+    wait(3h)
+    results = simulate(() => tasks.map(["0s", "1s"], time => run_command("run --wait {time} 4 lp")))
+    expect results.all(result => result.exit_code != 0 and result.stdout == "")
+    expect run_command("run --wait 0s 3 lp").exit_code == 0
+  })
+}
+
 // Starts a piece's wrapper as `feed` does, and gives it the first `sent` bytes of its label.
 fn start_piece(copies: Int, sent: Int = 6) -> HostProcess {
   piece = start_command("piece --size 6 {copies} lp")

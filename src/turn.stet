@@ -5,7 +5,7 @@ import sockets { SignalQueue }
 import tasks
 import ./bucket { Labels }
 import ./ctrl_z
-import ./line { Job, ProcessId }
+import ./line { Answer, Job, ProcessId }
 import ./machine { Health }
 import ./store
 
@@ -24,6 +24,10 @@ const ask_every = 1s
 // When a wait for the lock begins to back off, and when it's reported.
 const short_wait = 1s
 const long_wait = 10s
+
+// How long a last look tries for the lock. That outlasts another wrapper's save, and still leaves
+// time to give up within a second.
+const last_look_lasts = 700ms
 
 pub fn sleep_until(uptime: Int) {
   left = uptime - machine.now().uptime
@@ -72,11 +76,29 @@ fn watch(
   }
 }
 
+// Asks once the lock is free, unless it's held all through the last look.
+fn ask(signals: SignalQueue, folder: Path, job: Job, deadline: Int?) -> Answer {
+  // A job that was suspended may begin its last look late.
+  last_try: Int? = if deadline is some(time) {
+    max(time, machine.now().uptime) + last_look_lasts.micros()
+  } else {
+    none
+  }
+
+  retry_while_busy(signals, () => store.ask(folder, job, deadline) catch store.Busy(busy) {
+    if time_left(last_try) > 0s { fail busy }
+
+    // What would have been refused still is, since reading needs no lock.
+    burst = store.load(folder).bucket.limit.burst
+    if job.labels > burst { :too_large(burst) } else { :gave_up }
+  })
+}
+
 fn ask_until_let_go(signals: SignalQueue, folder: Path, job: Job, deadline: Int?) {
   claim if succeeds { last store.ask(folder, job, deadline) returned :go }
 
   loop {
-    match retry_while_busy(signals, () => store.ask(folder, job, deadline)) {
+    match ask(signals, folder, job, deadline) {
       :go => return
       :behind(next, jobs_ahead) => watch(
         signals,
