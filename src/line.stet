@@ -133,6 +133,12 @@ pub fn Line.ask(edit self, job: Job, now: Now, census: Census, deadline: Int? = 
     result is not :gave_up
   }
 
+  // A job that gives up has no place left, which could hold somebody up.
+  claim if result is :gave_up
+      and survivors(old self, now, census).count(other => other.process == job.process) <= 1 {
+    every other in @waiting { other.process != job.process }
+  }
+
   // A command has the printer until it's gone.
   claim if old @boot == now.boot
       and old @running is some(other)

@@ -162,6 +162,12 @@ fn run(
       and last machine.this_process() returned job.process
   }
 
+  // A job that gives up was never let go, so it has paid nothing, and its command never started.
+  claim if fails turn.GaveUp(_) { store.ask never returned :go and Launcher.replace never called }
+
+  // It only gives up if it has a deadline, and the clock has reached that.
+  claim if fails turn.GaveUp(_) { turn.has_come(deadline) }
+
   words = Words.of(copy if rest.first() == "--" { rest[1..] } else { rest })
     else return complain(pacer_failed, "a command has to follow the number of labels")
   if refuse_command(words) is some(exit_code) { return exit_code }
@@ -182,6 +188,14 @@ fn run(
 }
 
 fn run_as_asked(folder: Path, labels: Labels, rest: [Text], options: Run) -> u8 {
+  claim before run(_, _, _, deadline, _) {
+    if options.wait is some(time) {
+      last machine.now() returned start and deadline == start.uptime + time.micros()
+    } else {
+      deadline is none
+    }
+  }
+
   wait = options.wait else return run(folder, labels, rest)
   if not (0s <= wait <= 24h) {
     return complain(pacer_failed, "--wait has to be from 0s to 24h")

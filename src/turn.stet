@@ -60,6 +60,11 @@ fn time_left(deadline: Int?) -> Duration {
   if deadline is some(time) { (time - machine.now().uptime) * 1us } else { forever }
 }
 
+// There is a deadline, and the clock has been read at or after it.
+pub spec fn has_come(deadline: Int?) -> Bool {
+  deadline is some(time) and any machine.now() returned now { now.uptime >= time }
+}
+
 // Sleeps until the process is out of the way, as it may be already, or the time is up, or the
 // deadline comes.
 fn watch(
@@ -78,6 +83,10 @@ fn watch(
 
 // Asks once the lock is free, unless it's held all through the last look.
 fn ask(signals: SignalQueue, folder: Path, job: Job, deadline: Int?) -> Answer {
+  claim if not (succeeds and result is :go) { store.ask never returned :go }
+  claim if succeeds and result is :go { last store.ask(folder, job, deadline) returned :go }
+  claim if succeeds and result is :gave_up { has_come(deadline) }
+
   // A job that was suspended may begin its last look late.
   last_try: Int? = if deadline is some(time) {
     max(time, machine.now().uptime) + last_look_lasts.micros()
@@ -96,6 +105,7 @@ fn ask(signals: SignalQueue, folder: Path, job: Job, deadline: Int?) -> Answer {
 
 fn ask_until_let_go(signals: SignalQueue, folder: Path, job: Job, deadline: Int?) {
   claim if succeeds { last store.ask(folder, job, deadline) returned :go }
+  claim if fails GaveUp(_) { store.ask never returned :go and has_come(deadline) }
 
   loop {
     match ask(signals, folder, job, deadline) {
@@ -120,6 +130,7 @@ fn ask_until_let_go(signals: SignalQueue, folder: Path, job: Job, deadline: Int?
 // Returns once the job's labels are paid for, and the file shows it as the running one.
 pub fn wait_for_turn(folder: Path, job: Job, deadline: Int?) {
   claim if succeeds { last store.ask(folder, job, deadline) returned :go }
+  claim if fails GaveUp(_) { store.ask never returned :go and has_come(deadline) }
 
   ctrl_z.put_off(signals => ask_until_let_go(signals, folder, job, deadline))
 }
