@@ -24,7 +24,7 @@ which shows the bucket and the line:
     running  4310       2   1s  sleep
     1        4312      10   1s  true
 
-- When its turn comes, the wrapper becomes the command, which so has your input, output, signals and exit status. The wrapper's own codes are 125 if it refuses or fails, 126 if the command can't be run, and 127 if it isn't found.
+- When its turn comes, the wrapper becomes the command, which so has your input, output, signals and exit status. The wrapper's own codes are 124 if it gives up waiting, 125 if it refuses or fails, 126 if the command can't be run, and 127 if it isn't found.
 - **A batch that's larger than the burst is refused,** so use `feed`, or split it.
 - **A command's labels count until it has ended,** since it may send them at any moment. A job pays when it goes. While its command runs or is suspended, the bucket fills no higher than the burst less its labels, or not at all if a lowered burst leaves no room. It fills to the burst again from the command's end, even if that failed or was killed.
 - **So a command that stays running while the printer prints costs time.** At the limit above, one that sends 10 labels and waits 5s for them to come out leaves the bucket empty, and the next 10 wait another 5s. That's half the printer's speed. To keep full speed, use batches of up to half the burst, or a command that ends as soon as it has sent.
@@ -32,6 +32,15 @@ which shows the bucket and the line:
 - To cancel a job, or to end one that has hung, kill the PID that `status` shows.
 - Each printer has a folder: `--dir`, or else `$LABEL_PACER_DIR`, or else /var/lib/label-pacer. For several users, give it to a group that they share, with mode 2775, and run `setup` under `umask 002`.
 - The callers have to be on one machine, and see each other in /proc, so not in separate containers or under `hidepid`.
+
+## Giving up after a time
+`label-pacer run --wait TIME LABELS [--] COMMAND...` waits as usual until TIME has passed, which is from `0s` to `24h` and counts from when `run` starts. It then takes one last look, and goes if no command is running, nobody who's awake is waiting ahead of it, and the bucket has its labels. So `--wait 0s` means print now or not at all.
+
+Otherwise it gives up within a second, with its input unread and nothing paid. It exits with 124, and says:
+
+    label-pacer: gave up waiting, and nothing was sent
+
+A command that has started has no time limit, and may exit with 124 itself. `feed` doesn't take the option.
 
 ## Feeding a large batch
 `label-pacer feed [--piece N] [--from N] [--] COMMAND...` reads a ZPL file of up to 256 MiB from standard input, and then runs the command once for each piece of it, with just that piece as its input.
@@ -67,10 +76,12 @@ Proved of the decision, given what the clock and /proc say (src/line.stet and sr
 - Changing the limit makes no labels. A different one starts with an empty bucket, even straight after a restart. Over any run of setups and requests, the labels, each at the interval then in force, take no longer than the first burst plus the time that the machine was up.
 - A job goes exactly when no command is still running, everybody ahead of it is dead or suspended, and the bucket has its labels. No job gets the printer in any other way.
 - Live waiters keep their order, and a newcomer goes behind them. A change of limit keeps the running job and the waiters. While a waiter is alive and awake, only those ahead of it can go, and only a job that goes takes labels, so later ones can't take what a big batch is waiting for.
+- All of that holds whatever the jobs' deadlines. A job that asks before its deadline doesn't give up, and one that asks from then on is never told to wait. One that gives up takes nothing from the bucket, and loses its place in the same step.
 
 Proved of the program around it (src/store.stet, src/machine.stet, src/turn.stet, src/lookout.stet, src/ctrl_z.stet and src/main.stet):
 - No command is started until the decision has let its job go, and a line that shows it as running has been saved.
-- The decision is given the line that was loaded, a reading of the time since the boot that was taken after the load and the census, and that census, of all that line's jobs. The census counts a job as dead only if its entry in /proc was reported missing or forbidden, or was read as having ended or as having another start time.
+- `run` only gives up under `--wait`, and once the clock has shown that much time since a reading taken before the job was checked. Such a job was never let go, and its command was never started. That it gives up within a second, and leaves its input unread, is only tested.
+- The decision is given the line that was loaded, the job's deadline, a reading of the time since the boot that was taken after the load and the census, and that census, of all that line's jobs. The census counts a job as dead only if its entry in /proc was reported missing or forbidden, or was read as having ended or as having another start time.
 - What's saved is just the line that the decision left, with the bucket that paid, and an answer isn't given until any change is saved. `setup` likewise saves the loaded line with the limit set on it, and starts a new one, with an empty bucket, only if the file is missing or damaged. A line that's been written as JSON reads back the same.
 - A lookout records an end only for a process that it found gone, and with a time that it read afterward. It saves the loaded line with just that end on it.
 - Only those three save the file, and each holds one exclusive lock from before its load until after its save. That lock is only taken inside a call that catches Ctrl-Z.
@@ -79,11 +90,12 @@ Proved of feeding (src/zpl.stet, src/batch.stet, src/feed.stet and src/main.stet
 - In an input that's accepted, the labels and their copies are just those that the three marks give, and none that's to be sent has more copies than the burst that it was checked against.
 - A piece has whole labels, just their bytes and the sum of their copies, and as many labels as fit. The pieces, joined in order, are exactly the input from the chosen label up to any stop, or to its end.
 - `feed` starts each piece's wrapper once, in order, and only after the one before has exited with 0. It writes that wrapper nothing but the piece. A batch only succeeds if every piece did, and otherwise it's reported as stopping at the first label of the first piece that didn't.
+- `feed` only asks to die of SIGINT if it has noticed Ctrl-C and the batch didn't succeed. That it does die then is only tested.
 - A piece's wrapper starts its command by the same code as `run`, so all that's proved above holds for it. That it's told the piece's copies, and that all the piece's bytes reach the command, is only tested.
 
 These proofs say what happens if a call succeeds, and not that it does, or that a wait ends. They stop at the calls to the system, and take Stet's own claims about locks, saves and JSON as given. So the rest is only tested:
-- On a simulated machine: that the lock keeps callers apart, `setup` among them; that waiters wake up and get their turn; that a lookout is left for the right job, and an end is taken as at most 100ms late; kills, power cuts and disk failures during a save; changes of the date; a file from an earlier boot; reading the command line; parsing /proc; what `status` prints; and for `feed`, which inputs are refused, its messages and exit codes, batches that take turns, and Ctrl-C, a kill or a disk failure partway.
-- With the built program: that the boot id and the clock are the kernel's; zombies, suspended waiters and a reused process number; that Ctrl-Z leaves the lock free; 200 callers at once, with some killed; that a lookout outlives a kill of the job's group, is no child of the command, holds none of its streams, and exits; refusing a wrapper just if it's inside a running job; passing on arguments, input, variables, signal settings and exit status; and for `feed`, the largest input, several batches among reprints, Ctrl-C and Ctrl-Z, and that killing it stops a waiting piece and spares a running one.
+- On a simulated machine: that the lock keeps callers apart, `setup` among them; that waiters wake up and get their turn; that a lookout is left for the right job, and an end is taken as at most 100ms late; kills, power cuts and disk failures during a save; changes of the date; a file from an earlier boot; reading the command line; parsing /proc; what `status` prints; that `--wait` gives up on time, refuses what `run` does, even while the lock is held, and spares a command that has started; and for `feed`, which inputs are refused, its messages and exit codes, batches that take turns, and Ctrl-C, a kill or a disk failure partway.
+- With the built program: that the boot id and the clock are the kernel's; zombies, suspended waiters and a reused process number; that Ctrl-Z leaves the lock free; 200 callers at once, with some killed; that a lookout outlives a kill of the job's group, is no child of the command, holds none of its streams, and exits; refusing a wrapper just if it's inside a running job; passing on arguments, input, variables, signal settings and exit status; that a job that gives up holds nobody up, in a crowd or with its standard error blocked; and for `feed`, the largest input, several batches among reprints, Ctrl-Z, that Ctrl-C ends a shell loop, and that killing it stops a waiting piece and spares a running one.
 
 Checked at run time: the ranges of the numbers on the command line and in line.json, and any arithmetic or index that the compiler couldn't prove safe.
 
