@@ -163,7 +163,9 @@ fn run(
   }
 
   // A job that gives up was never let go, so it has paid nothing, and its command never started.
-  claim if fails turn.GaveUp(_) { store.ask never returned :go and Launcher.replace never called }
+  claim if fails turn.GaveUp(_) {
+    store.ask never returned :go and Launcher.replace never called
+  }
 
   // It only gives up if it has a deadline, and the clock has reached that.
   claim if fails turn.GaveUp(_) { turn.has_come(deadline) }
