@@ -69,33 +69,52 @@ Just before it becomes the command, a wrapper leaves a *lookout*, which `ps` sho
 `feed` starts a wrapper for each piece, which `ps` shows as `/proc/self/exe --dir=FOLDER piece …` until it becomes the command. That wrapper copies the piece from a pipe to a file with no name in the printer's folder, and gives up its wait if the pipe closes. `feed` keeps the whole input in memory, with 8 bytes more for each label.
 
 ## What's proved, and what's tested
-Proved of the decision, given what the clock and /proc say (src/line.stet and src/promises.stet):
-- Under one limit, any run of requests, with any restarts and recorded ends among them, gets no more than the burst plus one label for each interval that the machine was up.
-- The printer gets no more than that either, whenever each command sends its labels between its start and its end, so long as no end is reported as earlier than it was. If a batch that's already running is larger than a lowered burst, it takes the burst's place in that bound.
-- While a command runs, the bucket holds no more than the burst less its labels, or nothing if there's no room. An end neither gives labels nor takes any, and the bucket fills to the burst from then on. The count that's worked out for `status` is the one that a job would find.
-- Changing the limit makes no labels. A different one starts with an empty bucket, even straight after a restart. Over any run of setups and requests, the labels, each at the interval then in force, take no longer than the first burst plus the time that the machine was up.
-- A job goes exactly when no command is still running, everybody ahead of it is dead or suspended, and the bucket has its labels. No job gets the printer in any other way.
-- Live waiters keep their order, and a newcomer goes behind them. A change of limit keeps the running job and the waiters. While a waiter is alive and awake, only those ahead of it can go, and only a job that goes takes labels, so later ones can't take what a big batch is waiting for.
-- All of that holds whatever the jobs' deadlines. A job that asks before its deadline doesn't give up, and one that asks from then on is never told to wait. One that gives up takes nothing from the bucket, and loses its place in the same step.
+The proofs take the clock, /proc and each job's number of labels as true. They say what happens if a call to the system succeeds, and rely on Stet's own claims about locks, saves and JSON. They don't say that a wait ends, or how soon.
+
+Proved of the decision that's made each time a job asks to go (src/line.stet and src/promises.stet):
+- **The pace.** Under one limit, and through any restarts, jobs are let go with no more than the burst, plus one label for each interval that the machine was up.
+- The printer gets no more than that either, so long as each command sends no more labels than it paid for, and none after the time that's recorded as its end. If the burst was lowered below a batch that's already running, that batch's size takes the burst's place.
+- While a command runs, the bucket holds no more than the burst less its labels, or nothing if there's no room. Its end neither gives labels nor takes any, and the bucket fills to the burst from then on. `status` works out the same count that a job would find.
+- **Changing the limit makes no labels.** A different limit starts with an empty bucket, even straight after a restart. So however often it's changed, each label beyond the first burst costs the interval that's in force when it goes.
+- **The order.** A job that asks is let go exactly when no command is running, everybody ahead of it is dead or suspended, and the bucket has its labels. No job gets the printer in any other way.
+- Live waiters keep their order, and a newcomer goes behind them. A change of limit keeps the running job and the waiters. While a waiter is alive and awake, only those ahead of it can go or take labels, so later ones can't take what a big batch is waiting for.
+- **Time limits.** All of that holds with `--wait` too. A job that asks before its time is up isn't told to give up, and one that asks later is never told to wait. One that's told to give up pays nothing, and loses its place at once. That it then holds nobody up isn't proved (see REVIEWS.md).
 
 Proved of the program around it (src/store.stet, src/machine.stet, src/turn.stet, src/lookout.stet, src/ctrl_z.stet and src/main.stet):
-- No command is started until the decision has let its job go, and a line that shows it as running has been saved.
-- `run` only gives up under `--wait`, and once the clock has shown that much time since a reading taken before the job was checked. Such a job was never let go, and its command was never started. That it gives up within a second, and leaves its input unread, is only tested.
-- The decision is given the line that was loaded, the job's deadline, a reading of the time since the boot that was taken after the load and the census, and that census, of all that line's jobs. The census counts a job as dead only if its entry in /proc was reported missing or forbidden, or was read as having ended or as having another start time.
-- What's saved is just the line that the decision left, with the bucket that paid, and an answer isn't given until any change is saved. `setup` likewise saves the loaded line with the limit set on it, and starts a new one, with an empty bucket, only if the file is missing or damaged. A line that's been written as JSON reads back the same.
-- A lookout records an end only for a process that it found gone, and with a time that it read afterward. It saves the loaded line with just that end on it.
-- Only those three save the file, and each holds one exclusive lock from before its load until after its save. That lock is only taken inside a call that catches Ctrl-Z.
+- No command is started until its job has been let go, and line.json has been saved with it as the running one.
+- `run` only gives up under `--wait`, and only once that time has passed. Such a job was never let go, and its command was never started. If it can't get the lock, it gives up without asking, and so keeps its place until it exits.
+- Each decision uses the saved line, the job's own time limit, a look in /proc for every job in that line, and the time since the boot, which is read last. A job only counts as dead if that look reports it as missing, ended or replaced by another process.
+- A job saves just the line that the decision left, and gets no answer until any change is saved. A saved line reads back the same.
+- `setup` saves the line that it found, with the limit set on it. It only starts a new line, with an empty bucket, if the file is missing or damaged.
+- A lookout only records the end of a process that it found gone, with a time that it read afterward. It saves the line with just that end added.
+- Only a job, `setup` and a lookout save the file. Each holds an exclusive lock from before it reads until after it saves, and catches Ctrl-Z meanwhile.
 
 Proved of feeding (src/zpl.stet, src/batch.stet, src/feed.stet and src/main.stet):
-- In an input that's accepted, the labels and their copies are just those that the three marks give, and none that's to be sent has more copies than the burst that it was checked against.
+- In an input that's accepted, the labels and their copies are just those that `^XA`, `^XZ` and `^PQ` give. None that's to be sent has more copies than the burst that it was checked against.
 - A piece has whole labels, just their bytes and the sum of their copies, and as many labels as fit. The pieces, joined in order, are exactly the input from the chosen label up to any stop, or to its end.
-- `feed` starts each piece's wrapper once, in order, and only after the one before has exited with 0. It writes that wrapper nothing but the piece. A batch only succeeds if every piece did, and otherwise it's reported as stopping at the first label of the first piece that didn't.
+- `feed` starts each piece's wrapper once, in order, and only after the one before has exited with 0. It writes that wrapper nothing but the piece.
+- A batch only succeeds if every piece did. Otherwise it stops at the first label of the first piece that didn't. That the message gives the right number for `--from` is only tested.
 - `feed` only asks to die of SIGINT if it has noticed Ctrl-C and the batch didn't succeed. That it does die then is only tested.
-- A piece's wrapper starts its command by the same code as `run`, so all that's proved above holds for it. That it's told the piece's copies, and that all the piece's bytes reach the command, is only tested.
+- A piece's wrapper waits and starts its command by the same code as `run`, so the rules above hold for it. That it's given the right printer, command and number of copies, and that all the piece's bytes reach the command, is only tested.
 
-These proofs say what happens if a call succeeds, and not that it does, or that a wait ends. They stop at the calls to the system, and take Stet's own claims about locks, saves and JSON as given. So the rest is only tested:
-- On a simulated machine: that the lock keeps callers apart, `setup` among them; that waiters wake up and get their turn; that a lookout is left for the right job, and an end is taken as at most 100ms late; kills, power cuts and disk failures during a save; changes of the date; a file from an earlier boot; reading the command line; parsing /proc; what `status` prints; that `--wait` gives up on time, refuses what `run` does, even while the lock is held, and spares a command that has started; and for `feed`, which inputs are refused, its messages and exit codes, batches that take turns, and Ctrl-C, a kill or a disk failure partway.
-- With the built program: that the boot id and the clock are the kernel's; zombies, suspended waiters and a reused process number; that Ctrl-Z leaves the lock free; 200 callers at once, with some killed; that a lookout outlives a kill of the job's group, is no child of the command, holds none of its streams, and exits; refusing a wrapper just if it's inside a running job; passing on arguments, input, variables, signal settings and exit status; that a job that gives up holds nobody up, in a crowd or with its standard error blocked; and for `feed`, the largest input, several batches among reprints, Ctrl-Z, that Ctrl-C ends a shell loop, and that killing it stops a waiting piece and spares a running one.
+Only tested, on a simulated machine:
+- That the lock keeps callers apart, `setup` among them, and that waiters wake up and get their turn.
+- That a lookout is left for the right job, and an end is taken as at most 100ms late.
+- Kills, power cuts and disk failures during a save, changes of the date, and a file from an earlier boot.
+- Reading the command line, and what `status` prints.
+- Reading /proc, where a missing or forbidden entry counts as a dead job, and any other error doesn't.
+- That `--wait` gives up within a second and refuses what `run` does, even while the lock is held, and spares a command that has started.
+- For `feed`: which inputs are refused, its messages and exit codes, batches that take turns, and Ctrl-C, a kill or a disk failure partway.
+
+Only tested, with the built program:
+- That the boot id and the clock are the kernel's.
+- Zombies, suspended waiters, a reused process number, and 200 callers at once with some killed.
+- That Ctrl-Z leaves the lock free.
+- That a lookout outlives a kill of the job's group, is no child of the command, holds none of its streams, and exits.
+- That a wrapper is refused as being inside a running job just when it is.
+- Passing on arguments, input, variables, signal settings and exit status.
+- That a job that gives up leaves its input unread, and that a crowd of them holds nobody up. If its standard error is blocked, the test only shows that it leaves the line. A job that was already waiting behind it can then be held up.
+- For `feed`: the largest input, several batches among reprints, Ctrl-Z, that Ctrl-C ends a shell loop, and that killing it stops a waiting piece and spares a running one.
 
 Checked at run time: the ranges of the numbers on the command line and in line.json, and any arithmetic or index that the compiler couldn't prove safe.
 
