@@ -52,6 +52,21 @@ def test_pieces_go_by_copies():
     assert feed(b"".join(pieces), "--piece", "3", "--", *SHOW) == expected
 
 
+def test_copies_count_past_blanks():
+    set_up(10)
+    refusal = b"label-pacer: label 2 has more copies than the burst, which is 10\n"
+    assert feed(b"^XA^FDa^FS^PQ 10^XZ\n^XA^FDb^FS^PQ\r\n50^XZ\n", *SHOW) == (125, b"", refusal)
+
+    set_up(12)
+    pieces = [
+        b"^XAa^PQ 3^XZ",
+        b"^XAb^PQ\t2 ,9^XZ^XAc^PQ ,4^XZ^XAd^PQ +6^XZ",
+        b"^XAe^pq\n1\n2^XZ",
+        b"^XAf^PQ ^XZ",
+    ]
+    assert feed(b"".join(pieces), "--piece", "4", *SHOW) == (0, b"|\n".join(pieces) + b"|\n", b"")
+
+
 def test_copies_are_paced():
     set_up(4, interval_us=100_000)
     code, output, _ = feed(b"^XA^PQ2^XZ" * 6, "sh", "-c", "cat > /dev/null; date +%s%N")
