@@ -39,13 +39,18 @@ spec fn next_mark(input: [u8], from: Int, first: u8, second: u8) -> Int {
   }
 }
 
-// What a number comes to once the digits from this position have been written after it.
+// What a number comes to once the digits from this position have been written after it. Spaces,
+// tabs and line breaks are skipped, and any other byte ends it.
 spec fn with_digits(number: Int, input: [u8], at: Int) -> Int {
   decreases input.size - at
   claim if number >= 0 { result >= number }
 
-  if not (0 <= at < input.size and '0' <= input[at] <= '9') { return number }
-  with_digits(number * 10 + input[at] - '0', input, at + 1)
+  if not (0 <= at < input.size) { return number }
+  match input[at] {
+    '0'..='9' => with_digits(number * 10 + input[at] - '0', input, at + 1)
+    ' ' | '\t' | '\r' | '\n' => with_digits(number, input, at + 1)
+    else => number
+  }
 }
 
 // The largest number after a ^PQ in `from..to`, and at least 1.

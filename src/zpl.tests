@@ -23,13 +23,15 @@ test "a last label with no end is named" {
   expect split("^XA^XZ^XA^XZ^XA{each("", "cut sh", "^X")}") fails Unfinished { number: 3 }
 }
 
-test "the largest number straight after a label's ^PQ gives its copies" {
+test "the largest number after a label's ^PQ gives its copies" {
   (text, copies) = each(
     ("^XA^pq6,0,1,Y^XZ", 6),
     ("^XA^PQ002^PQ1^XZ", 2),
     ("^XA^PQ1^Pq12^XZ", 12),
     ("^XA^PQ0^XZ", 1),
-    ("^XA^PQ,4^PQ 5^PQ+6^PQ^XZ", 1),
+    ("^XA^PQ,4^PQ+6^PQ^XZ", 1),
+    ("^XA^PQ,4^PQ 5^PQ+6^PQ^XZ", 5),
+    ("^XA^PQ\r\n1\t 2 ,3^XZ", 12),
     ("^PQ9^XA^XZ^PQ9", 1),
     ("^XA^PQ0000000000000000000000000000003^XZ", 3),
     ("^XA^PQ1000000^XZ", 1_000_000),
@@ -37,6 +39,16 @@ test "the largest number straight after a label's ^PQ gives its copies" {
   )
 
   expect split(text) == [(Text(text), copies)]
+}
+
+test "any byte but a digit, a space, a tab or a line break ends the number" {
+  for code in 0..256 {
+    byte = u8(code)
+    if byte.is_digit() { continue }
+    labels = labels_in(concat(["^XA^PQ", [byte], "3^XZ^XA^PQ2", [byte], "3^XZ"]))
+    expected = if code is 9 | 10 | 13 | 32 { [3, 23] } else { [1, 2] }
+    expect labels.map(label => Int(label.copies)) == expected
+  }
 }
 
 table Token | text: Str {
@@ -50,6 +62,8 @@ table Token | text: Str {
   z         | "Z"
   zero      | "0"
   seven     | "7"
+  space     | " "
+  blanks    | "\t\r\n"
   not_caret | "~XA>XZ"
 }
 
@@ -71,7 +85,8 @@ test "the labels are those that a plain reader finds" (tokens: List<Token>) {
     pending.add(command)
     if name == "XA" { is_inside = true }
     if is_inside and name == "PQ" {
-      digits = command[2..command.bytes.skip(2, ascii_set("0123456789"))]
+      packed = command.bytes.filter(byte => not " \t\r\n".has(byte))
+      digits = packed[2..packed.skip(2, ascii_set("0123456789"))]
       if not digits.is_empty() {
         copies = max(copies, min(digits.to_int() else too_many, too_many))
       }

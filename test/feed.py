@@ -109,10 +109,12 @@ def test_any_bytes_are_cut_as_a_regular_expression_cuts_them():
     set_up(40, interval_us=1)
     rng = random.Random(1)
     marks = [b"^XA", b"^xa", b"^XZ", b"^xZ", b"^PQ0", b"^pq7,", b"^PQ12 ", b"^PQ", b"^", b"^X"]
+    marks += [b"^PQ 9", b"^pq\r\n1\t5", b"^PQ\f8", b" "]
     data = b"".join(rng.choice([*marks, b"\xff" + rng.randbytes(9)]) for _ in range(1500)) + b"^XA^XZ"
     ends, held = [], 0
     for label in re.finditer(rb"(?is)\^XA.*?\^XZ", data):
-        copies = max([1, *map(int, re.findall(rb"(?i)\^PQ([0-9]+)", label[0]))])
+        numbers = re.findall(rb"(?i)\^PQ([0-9 \t\r\n]*)", label[0])
+        copies = max([1, *(int(b"".join([b"0", *number.split()])) for number in numbers)])
         if not ends or held + copies > 20:
             ends.append(0)
             held = 0
