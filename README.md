@@ -47,7 +47,8 @@ A command that has started has no time limit, and may exit with 124 itself. `fee
 
     printf '^XA^FD%s^FS^XZ\n' $(seq 12) | label-pacer feed cat
 
-- **A label runs from `^XA` to the next `^XZ`.** Bytes outside labels go with the next label, or else the last. It costs one copy, or the largest number that comes straight after a `^PQ` in it, with 0 counting as 1.
+- **A label runs from `^XA` to the next `^XZ`.** Bytes outside labels go with the next label, or else the last. It costs one copy, or the largest number that follows a `^PQ` in it, with 0 counting as 1.
+- **After `^PQ`, spaces, tabs, carriage returns and line feeds are skipped,** both before and among the digits, so `^PQ 1 2` costs 12. Any other byte ends the number. So `^PQ+6` costs one copy, whatever the printer makes of it. The bytes are sent unchanged.
 - **Only those three marks are interpreted,** in upper or lower case. So binary graphics, a changed caret or a block that prints nothing can be miscounted.
 - A piece has as many labels as come to at most `--piece` copies, which is half the burst by default. A label with more than that goes alone.
 - Each piece is an ordinary job, which joins the back of the line once the one before has ended. So a reprint waits for one piece at most.

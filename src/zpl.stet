@@ -113,16 +113,17 @@ fn find_mark(input: Input, from: Size, first: u8, second: u8) -> Size? {
   none
 }
 
-// The number that the digits from this position spell, or 0 if there are none.
+// The number that the digits from this position spell, whatever blanks are before or among them, or
+// 0 if there are none.
 fn number_at(input: Input, from: Size) -> Int {
   claim result == min(with_digits(0, input, from), too_many)
 
   var number = 0, at = from
-  while at < input.size and input[at].is_digit() {
+  while at < input.size and input[at] is '0'..='9' | ' ' | '\t' | '\r' | '\n' {
     invariant min(with_digits(number, input, at), too_many)
       == min(with_digits(0, input, from), too_many)
 
-    number = min(number * 10 + Int(input[at] - '0'), too_many)
+    if input[at].is_digit() { number = min(number * 10 + Int(input[at] - '0'), too_many) }
     at += 1
   }
 
