@@ -42,6 +42,18 @@ test "a zombie is gone, unless it still has threads" {
   expect health_of(watched) == :alive
 }
 
+// What a read gives if the thread that it's about is removed meanwhile.
+fn show_once_half_gone(state: Str) {
+  rest = "0 -1 -1 0 -1 4194316 0 0 0 0 0 0 0 0 20 0 0 0 8983 0 0\n"
+  Fs.read.answer_next(:ok("77 (lp) {state} {rest}".into_bytes()))
+}
+
+test "a process is alive though its first thread is removed as we look" {
+  show("R")
+  show_once_half_gone("Z")
+  expect health_of(watched) == :alive
+}
+
 test "a read that fails as the process ends is tried again" {
   Fs.read.answer_next(:failed(:other))
   expect health_of(watched) == :gone

@@ -269,6 +269,35 @@ def test_end_is_seen_however_it_comes():
         wait_until(lambda: status().startswith("5 of 5"))
 
 
+# Replaces itself from its second thread, again and again, until the file "done" is there.
+HOP = """
+#include <pthread.h>
+#include <stdlib.h>
+#include <unistd.h>
+void *hop(void *_) { execl("./hop", "hop", NULL); exit(9); }
+int main(void) {
+  pthread_t thread;
+  if (access("done", F_OK) == 0) return 0;
+  pthread_create(&thread, NULL, hop, NULL);
+  pause();
+}
+"""
+
+
+def test_command_that_execs_from_another_thread_keeps_the_printer():
+    subprocess.run(["cc", "-pthread", "-o", "hop", "-xc", "-"], input=HOP, text=True, check=True)
+    set_up("hops", "1ms", 10)
+    for end in [lambda job: job.kill(), lambda job: open("done", "w").close()]:
+        job = start_printing(1, "echo; exec ./hop")
+        enough = time.monotonic() + 4
+        while time.monotonic() < enough:
+            other = subprocess.run([PROGRAM, "run", "--wait", "0s", "1", "true"], capture_output=True)
+            assert other.returncode == 124
+        assert status().startswith("9 of 10")
+        end(job)  # It's left as a zombie.
+        assert start(1, "true").wait(PATIENCE) == 0
+
+
 def test_end_is_not_put_off_by_a_held_lock():
     set_up("held", "1ms", 5)
     job = start_printing(5)
