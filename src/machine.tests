@@ -102,3 +102,25 @@ test "a child from before the job isn't the job's, and nor is what that child st
   expect not descends_from(each(78, 79), watched_job)
   expect tick_after_joining(watched_job) == 90_000_000
 }
+
+table State | letter: Str {
+  running   | "R"
+  asleep    | "S"
+  stopped   | "T"
+  zombie    | "Z"
+  dead      | "X"
+}
+
+test "entries that are half gone change no answer" (state: State, glimpses: List<State>) {
+  show_child(2396, parent: 0)
+  if each(false, true) { show(state.letter, threads: each(1, 2)) }
+  parent_job = Job { ..watched_job, process: ProcessId { pid: 2396, started: 9000 }, joined: 0 }
+  (health, parent, is_inside) = (health_of(watched), parent_of(77), descends_from(77, parent_job))
+
+  for glimpse in glimpses { show_once_half_gone(glimpse.letter) }
+  match each(0..3) {
+    0 => expect health_of(watched) == health
+    1 => expect parent_of(77) == parent
+    else => expect descends_from(77, parent_job) == is_inside
+  }
+}
