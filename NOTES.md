@@ -8,7 +8,7 @@
 2. **Changing the clock or restarting the machine gives nobody extra labels.**
 3. **A killed job never holds up the line,** even if its process number is reused, or it died while saving.
 4. **Nobody jumps the queue,** so a big batch gets its turn however many small ones keep coming.
-5. **Commands run one at a time, and only once their labels are on record.**
+5. **Commands run one at a time, and only once their labels are on record.** A command keeps the printer until it has really ended.
 6. **My command behaves as it does without the wrapper:** the same arguments, input, output and exit status. One accepted limit is that a piece's command starts with no signals blocked.
 7. **The pieces that `feed` sends, joined in order, are exactly my input from the chosen label until the batch ends or stops.** No label is lost, repeated or divided between pieces, and each piece pays for all of its copies.
 8. **Feeding never rushes the printer, jumps the queue or overlaps another command.** Each piece is an ordinary job, under all of these rules.
@@ -26,7 +26,7 @@
 - A running command has no time limit, since cutting a print short is worse than a wait. A job that hangs stops the line until it's killed. That includes one that waits for a wrapper behind it, as in `label-pacer run 1 a | label-pacer run 1 b` or `b < <(label-pacer run 1 a)`, or for a nested wrapper that has lost both its parent and its variables.
 - A job may wait for a second printer. If a job on A wraps one on B while another on B wraps one on A, both lines stand still until one is killed.
 - Labels aren't given back if the command fails or is killed, since some may have printed. A command that's missing or isn't executable is refused before it joins the line.
-- A job ends when its own process does, even if that leaves others running in the background.
+- A job ends when its own process does, even if that leaves others running in the background, or its parent never collects it. Replacing itself with another program, from any of its threads, isn't an end.
 - A command's end is never taken as earlier than it was, and on an unloaded machine at most 100ms later. If the lock is held then, the lookout stays until it's free, and a waiter that gets it first takes the end as that moment.
 - A job prints even if its lookout can't be started. Then, or if the job is killed before it has one, or the lookout is killed or can't save, or an older label-pacer started the command, the end counts from when the next job finds it. Until then `status` shows the bucket as held down. Neither `status` nor `setup` records an end.
 - A wrapper that adopts orphans, as a container's first process does, goes without a lookout, which would be its command's child. A caller that adopts orphans gets the lookout as it does any other.

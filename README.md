@@ -103,13 +103,13 @@ Only tested, on a simulated machine:
 - That a lookout is left for the right job, and an end is taken as at most 100ms late.
 - Kills, power cuts and disk failures during a save, changes of the date, and a file from an earlier boot.
 - Reading the command line, and what `status` prints.
-- Reading /proc, where a missing or forbidden entry counts as a dead job, and any other error doesn't.
+- Reading /proc, where a missing or forbidden entry counts as a dead job, and any other error doesn't. An entry whose thread was removed during the read is read again.
 - That `--wait` gives up within a second and refuses what `run` does, even while the lock is held, and spares a command that has started.
 - For `feed`: which inputs are refused, its messages and exit codes, batches that take turns, and Ctrl-C, a kill or a disk failure partway.
 
 Only tested, with the built program:
 - That the boot id and the clock are the kernel's.
-- Zombies, suspended waiters, a reused process number, and 200 callers at once with some killed.
+- Zombies, a command that calls `exec` from its second thread, suspended waiters, a reused process number, and 200 callers at once with some killed.
 - That Ctrl-Z leaves the lock free.
 - That a lookout outlives a kill of the job's group, is no child of the command, holds none of its streams, and exits.
 - That a wrapper is refused as being inside a running job just when it is.

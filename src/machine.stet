@@ -32,7 +32,7 @@ fn read_stat(pid: Pid) -> List<u8> { io.read("/proc/{pid}/stat") }
 
 pub type Health = alive | suspended | gone
 
-data Stat { health: Health, parent: Pid?, started: Int, ignored_signals: Int? }
+data Stat { health: Health, parent: Pid?, threads: Int, started: Int, ignored_signals: Int? }
 
 // Reads "PID (NAME) STATE PARENT …", as in proc(5). A name may have any bytes in it, even ") ".
 fn parse_stat(contents: [u8]) -> Stat? {
@@ -46,18 +46,24 @@ fn parse_stat(contents: [u8]) -> Stat? {
   // other threads outlive its first.
   has_ended = (state == "Z" or state == "X") and threads <= 1
   health: Health = if has_ended { :gone } else if state == "T" { :suspended } else { :alive }
-  Stat { health, parent, started, ignored_signals: fields.get(30)?.to_int() }
+  Stat { health, parent, threads, started, ignored_signals: fields.get(30)?.to_int() }
 }
 
 fn stat_of(pid: Pid) -> Stat? {
   // An error or an entry that makes no sense isn't taken for a death.
   claim if succeeds { (result is none) == last Proc.stat(pid) returned :missing }
 
-  match Proc.stat(pid) {
-    :found(contents) => parse_stat(contents) else fail error.other("can't parse /proc/{pid}/stat")
-    :missing => none
-    :failed(e) => fail e
-    :timed_out | :canceled | :malformed => fail error.other("/proc didn't answer")
+  loop {
+    stat = match Proc.stat(pid) {
+      :found(contents) => parse_stat(contents) else fail error.other("can't parse /proc/{pid}/stat")
+      :missing => return none
+      :failed(e) => fail e
+      :timed_out | :canceled | :malformed => fail error.other("/proc didn't answer")
+    }
+
+    // An entry has no threads if the first one was removed during the read. Either the process was
+    // collected, or another of its threads called exec and took over. The next read says which.
+    if stat.threads > 0 { return stat }
   }
 }
 
