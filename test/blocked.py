@@ -1,0 +1,86 @@
+#!/usr/bin/env python3
+"""Runs the built wrapper, $PROGRAM, with a standard error that nobody is reading."""
+import fcntl
+import os
+import subprocess
+import time
+
+PROGRAM = os.environ["PROGRAM"]
+PATIENCE = 120  # seconds
+TOO_MANY = (
+    b"label-pacer: 10 labels are too many at once, "
+    b"so split them into batches of up to 5, or use `label-pacer feed`\n"
+)
+started = []
+
+
+def set_burst(burst):
+    subprocess.run([PROGRAM, "setup", "--interval", "1ms", "--burst", str(burst)], check=True)
+
+
+def start(*arguments, data=b"", **options):
+    started.append(subprocess.Popen([PROGRAM, *arguments], stdin=subprocess.PIPE, **options))
+    if data:
+        started[-1].stdin.write(data)
+        started[-1].stdin.close()
+    return started[-1]
+
+
+def start_blocked(*arguments, **options):
+    """Its standard error is a full pipe."""
+    reader, writer = os.pipe()
+    os.write(writer, bytes(fcntl.fcntl(writer, fcntl.F_GETPIPE_SZ)))
+    job = start(*arguments, stderr=writer, **options)
+    os.close(writer)
+    job.stderr = open(reader, "rb")
+    return job
+
+
+def outcome(job):
+    """Reads its message at last."""
+    message = job.stderr.read().lstrip(b"\0")
+    return job.wait(PATIENCE), message
+
+
+def wait_for_line_of(count):
+    deadline = time.monotonic() + PATIENCE
+    while len(subprocess.check_output([PROGRAM, "status"]).splitlines()[2:]) != count:
+        assert time.monotonic() < deadline
+        time.sleep(0.005)
+
+
+def hold_printer():
+    """Starts a job that runs until its input is closed."""
+    holder = start("run", "1", "sh", "-c", "echo; cat", stdout=subprocess.PIPE)
+    assert holder.stdout.readline() == b"\n"
+    return holder
+
+
+def test_refused_waiter_and_piece_leave_the_line():
+    holder = hold_printer()
+    job = start_blocked("run", "10", "true")
+    feed = start_blocked("feed", "true", data=b"^XA^PQ10^XZ")
+    wait_for_line_of(3)
+    set_burst(5)
+    holder.stdin.close()
+    wait_for_line_of(0)
+    assert start("run", "1", "true").wait(1) == 0
+    assert outcome(job) == (125, TOO_MANY)
+    assert outcome(feed) == (
+        125,
+        b"label-pacer: the burst is now 5, so a piece of 10 no longer fits\n"
+        b"label-pacer: stopped at label 1 of 1, so check the printer and go on with --from 1\n",
+    )
+
+
+for name, test in list(globals().items()):
+    if name.startswith("test_"):
+        try:
+            os.environ["LABEL_PACER_DIR"] = name
+            set_burst(10)
+            test()
+        finally:
+            while started:
+                leftover = started.pop()
+                leftover.kill()
+                leftover.wait()
