@@ -133,8 +133,8 @@ pub fn Line.ask(edit self, job: Job, now: Now, census: Census, deadline: Int? = 
     result is not :gave_up
   }
 
-  // A job that gives up has no place left, which could hold somebody up.
-  claim if result is :gave_up
+  // Only a job that's told to wait has a place left, which could hold somebody up.
+  claim if result is not :behind(_, _) | :printer_busy(_) | :short_of_labels(_)
       and survivors(old self, now, census).count(other => other.process == job.process) <= 1 {
     every other in @waiting { other.process != job.process }
   }

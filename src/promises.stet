@@ -40,11 +40,11 @@ spec fn is_next(line: Line, job: Job, now: Now, census: Census) -> Bool {
 }
 
 spec fn keeps_order(earlier: [Job], later: [Job], job: Job, answer: Answer) -> Bool {
+  is_final = answer is :go | :too_large(_) | :gave_up
   if earlier.find_where(other => other.process == job.process) is some(place) {
-    later
-      == if answer is :go | :gave_up { earlier[..place] + earlier[place + 1..] } else { earlier }
+    later == if is_final { earlier[..place] + earlier[place + 1..] } else { earlier }
   } else {
-    later == if answer is :go | :too_large(_) | :gave_up { earlier } else { earlier + [job] }
+    later == if is_final { earlier } else { earlier + [job] }
   }
 }
 
@@ -224,9 +224,9 @@ spec fn credit_if_ended(line: Line, now: Now, end: Uptime?) -> Int {
 }
 
 // Takes a waiter who stays alive and awake, and any steps in the same boot. Until that waiter's own
-// request is let go or gives up, the only jobs that go are those that were ahead of it at the
-// start. So however many jobs come later, and whatever their deadlines, a big batch never has more
-// to wait for than it had when it joined.
+// request is let go, is refused or gives up, the only jobs that go are those that were ahead of it
+// at the start. So however many jobs come later, and whatever their deadlines, a big batch never
+// has more to wait for than it had when it joined.
 pub fn nobody_jumps_the_queue(take line: Line, place: Size, steps: [Step]) -> ProofOnly<Bool> {
   require place < line.waiting.size
   require every step in steps { step.now.boot == line.boot }
@@ -242,7 +242,7 @@ pub fn nobody_jumps_the_queue(take line: Line, place: Size, steps: [Step]) -> Pr
       :ask(job, census, deadline) => {
         if census.gone.has(waiter) or census.suspended.has(waiter) { break }
         answer = line.ask(job, step.now, census, deadline)
-        if job.process == waiter and answer is :go | :gave_up { break }
+        if job.process == waiter and answer is :go | :too_large(_) | :gave_up { break }
         if answer is :go and not ahead.has(job.process) { return proof_only(false) }
       }
       :set_limit(limit) => line.set_limit(limit, step.now)
