@@ -23,7 +23,7 @@ pub type Answer =
   | behind(next: Job, jobs_ahead: Int)  // `next` is the nearest waiter ahead that's awake.
   | printer_busy(running: Job)          // It's this job's turn once that command has ended.
   | short_of_labels(micros: Int)        // It's this job's turn once the bucket has refilled.
-  | too_large(burst: Labels)            // The bucket can never hold this batch.
+  | too_large(burst: Labels)            // The batch can never fit, so it has left the line.
   | gave_up                             // Its time is up and it can't go, so it has left the line.
 
 // All that the wrappers share. Its times and processes belong to `boot`.
@@ -106,8 +106,8 @@ pub fn Line.set_limit(edit self, limit: Limit, now: Now) {
   if limit != @bucket.limit { @bucket = Bucket.empty(limit, now.uptime) }
 }
 
-// Puts the job at the back of the line unless it's in it, and decides whether it may go. From its
-// deadline on, a job that can't go leaves in the same step, so nobody finds it in their way.
+// Puts the job at the back of the line unless it's in it, and decides whether it may go. A job
+// that's refused, or can't go by its deadline, leaves in the same step, so it's in nobody's way.
 pub fn Line.ask(edit self, job: Job, now: Now, census: Census, deadline: Int? = none) -> Answer {
   // A job goes exactly when nobody who's alive is in its way, and the bucket has its labels.
   claim if not census.gone.has(job.process) {
@@ -155,9 +155,12 @@ pub fn Line.ask(edit self, job: Job, now: Now, census: Census, deadline: Int? = 
   claim keeps_order(survivors(old self, now, census), @waiting, job, result)
 
   @catch_up(now, census)
-  if job.labels > @bucket.limit.burst { return :too_large(@bucket.limit.burst) }
-
   place = @waiting.find_where(other => other.process == job.process) else @waiting.size
+  if job.labels > @bucket.limit.burst {
+    if place < @waiting.size { _ = @waiting.remove(place) }
+    return :too_large(@bucket.limit.burst)
+  }
+
   if place == @waiting.size { @waiting.push(job) }
 
   // A suspended waiter keeps its place, but can't use its turn, so it doesn't hold up the others. A

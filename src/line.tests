@@ -40,6 +40,15 @@ test "a batch that's larger than the bucket is refused, and doesn't join" {
   expect line.jobs() == []
 }
 
+test "a waiter that no longer fits the burst leaves, and those around it keep their order" {
+  var line = Line.new(limit, at(0))
+  (a, b, c) = (job(1, 3), job(2, 4), job(3, 3))
+  for newcomer in [a, b, c] { _ = line.ask(newcomer, at(0), Census {}) }
+  line.set_limit(Limit { interval: 10, burst: 3 }, at(0))
+  expect line.ask(b, at(10), Census {}) == :too_large(3)
+  expect line.waiting == [a, c]
+}
+
 test "a reused process number doesn't inherit the dead job's place" {
   var line = Line.new(limit, at(0))
   (dead, second, reused) = (job(1, 5), job(2, 1), job(1, 1, started: 7))
