@@ -7,6 +7,7 @@ import time
 
 PROGRAM = os.environ["PROGRAM"]
 PATIENCE = 120  # seconds
+GAVE_UP = b"label-pacer: gave up waiting, and nothing was sent\n"
 TOO_MANY = (
     b"label-pacer: 10 labels are too many at once, "
     b"so split them into batches of up to 5, or use `label-pacer feed`\n"
@@ -71,6 +72,21 @@ def test_refused_waiter_and_piece_leave_the_line():
         b"label-pacer: the burst is now 5, so a piece of 10 no longer fits\n"
         b"label-pacer: stopped at label 1 of 1, so check the printer and go on with --from 1\n",
     )
+
+
+def test_job_behind_one_that_gave_up_moves_up():
+    holder = hold_printer()
+    ahead = [start("run", "1", "true") for _ in range(20)]
+    wait_for_line_of(21)
+    job = start_blocked("run", "--wait", "2s", "1", "true")
+    wait_for_line_of(22)
+    behind = start("run", "1", "true")
+    wait_for_line_of(23)
+    wait_for_line_of(22)
+    holder.stdin.close()
+    assert [other.wait(PATIENCE) for other in ahead] == [0] * 20
+    assert behind.wait(1) == 0
+    assert outcome(job) == (124, GAVE_UP)
 
 
 for name, test in list(globals().items()):
