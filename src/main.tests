@@ -15,8 +15,11 @@ import ./machine { Proc }
 
 // `strangers` are numbers that have been given to processes that started later than any wrapper.
 // They show as asleep for the first `reads_until_change` reads, and then in `later_state`.
+// `lingering` wrappers still show after they've exited, as they would if their message were
+// blocked.
 shared type FakeProc {
   strangers: List<Pid> = [],
+  lingering: List<Pid> = [],
   reads_until_change: Int = 0,
   later_state: Text = "S",
   unreadable: Text = "",
@@ -30,7 +33,7 @@ FakeProc is Proc {
   fn stat(edit self, pid: Pid) -> Proc.stat {
     if @unreadable == "stat" { return :failed(io.error("/proc", :missing)) }
     is_stranger = @strangers.has(pid)
-    if not is_stranger and not Process.is_alive(pid) { return :missing }
+    if not (is_stranger or @lingering.has(pid) or Process.is_alive(pid)) { return :missing }
     started = if is_stranger { 900 } else { 500 }
     if is_stranger { @reads_until_change -= 1 }
     state = if is_stranger and @reads_until_change < 0 { @later_state[..] } else { "S" }
@@ -409,10 +412,14 @@ test "a lookout that comes late leaves the next command alone" with scenarios {
   })
 }
 
+fn saved_line() -> Line {
+  saved = read_file("bench/line.json") else panic("it's been set up")
+  json.decode_saved<Line>(saved.bytes)
+}
+
 // The variable that the command would get, for the job that the file shows as running.
 fn running_job_variable() -> Text {
-  saved = read_file("bench/line.json") else panic("it's been set up")
-  job = json.decode_saved<Line>(saved.bytes).running else panic("a job is running")
+  job = saved_line().running else panic("a job is running")
   "LABEL_PACER_JOB={launch.mark(job)}"
 }
 
@@ -684,6 +691,53 @@ test "whatever fails, a job that gives up has run nothing and paid nothing" with
     expect results.all(result => result.exit_code != 0 and result.stdout == "")
     expect run_command("run --wait 0s 3 lp").exit_code == 0
   })
+}
+
+table Fate   | arguments: Str   | exit_code: Int {
+  prints     | "1 lp"           | 0
+  is_refused | "5 lp"           | 125
+  gives_up   | "--wait 2s 1 lp" | 124
+}
+
+// Starts a wrapper, and waits until it's in line. Returns its number too.
+fn join(arguments: Str) -> (HostProcess, Pid) {
+  place = saved_line().waiting.size
+  process = start_command("run {arguments}")
+  while saved_line().waiting.size == place { wait(5ms) }
+  (process, saved_line().waiting[place].process.pid)
+}
+
+// Queues these behind a command, and lowers the burst. Returns how long the job after them waits.
+fn ms_waited_behind(fates: [Fate], are_messages_blocked: Bool) -> Int {
+  expect run_command("setup --interval 1ms --burst 5").exit_code == 0
+  _ = start_and_wait("run 1 lp 3", 500ms)
+  jobs = fates.map(fate => {
+    (job, pid) = join(fate.arguments)
+    if are_messages_blocked and fate is not :prints { Proc.lingering.push(pid) }
+    job
+  })
+
+  (last, _) = join("1 lp")
+  start = uptime_ms()
+  expect run_command("setup --interval 1ms --burst 4").exit_code == 0
+  for place, fate in fates { expect jobs[place].wait_for_exit(1h) == fate.exit_code }
+  ms_let_go(last) - start
+}
+
+fn expect_nobody_held_up(fates: [Fate]) {
+  at_bench(() => {
+    usual = ms_waited_behind(fates, are_messages_blocked: false)
+    expect ms_waited_behind(fates, are_messages_blocked: true) < usual + 1000
+  })
+}
+
+test "jobs that have left hold nobody up, though they're still there" (fates: [Fate; 6])
+    with scenarios {
+  expect_nobody_held_up(fates)
+}
+
+test "the delays don't add up along a line of jobs that have left" with scenarios {
+  expect_nobody_held_up(List.filled(20, each(Fate.is_refused, Fate.gives_up)))
 }
 
 // Starts a piece's wrapper as `feed` does, and gives it the first `sent` bytes of its label.
