@@ -701,16 +701,20 @@ table Fate   | arguments: Str   | exit_code: Int {
 
 // Starts a wrapper, and waits until it's in line. Returns its number too.
 fn join(arguments: Str) -> (HostProcess, Pid) {
-  place = saved_line().waiting.size
+  earlier = saved_line().waiting
   process = start_command("run {arguments}")
-  while saved_line().waiting.size == place { wait(5ms) }
-  (process, saved_line().waiting[place].process.pid)
+  loop {
+    wait(5ms)
+    if saved_line().waiting.last() is some(job) and not earlier.has(job) {
+      return (process, job.process.pid)
+    }
+  }
 }
 
 // Queues these behind a command, and lowers the burst. Returns how long the job after them waits.
 fn ms_waited_behind(fates: [Fate], are_messages_blocked: Bool) -> Int {
   expect run_command("setup --interval 1ms --burst 5").exit_code == 0
-  _ = start_and_wait("run 1 lp 3", 500ms)
+  holder = start_and_wait("run 1 lp 999", 500ms)
   jobs = fates.map(fate => {
     (job, pid) = join(fate.arguments)
     if are_messages_blocked and fate is not :prints { Proc.lingering.push(pid) }
@@ -720,6 +724,8 @@ fn ms_waited_behind(fates: [Fate], are_messages_blocked: Bool) -> Int {
   (last, _) = join("1 lp")
   start = uptime_ms()
   expect run_command("setup --interval 1ms --burst 4").exit_code == 0
+  wait(2500ms)
+  holder.signal(:kill)
   for place, fate in fates { expect jobs[place].wait_for_exit(1h) == fate.exit_code }
   ms_let_go(last) - start
 }

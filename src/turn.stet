@@ -5,7 +5,7 @@ import sockets { SignalQueue }
 import tasks
 import ./bucket { Labels }
 import ./ctrl_z
-import ./line { Answer, Job, ProcessId }
+import ./line { Answer, Job }
 import ./machine { Health }
 import ./store
 
@@ -16,6 +16,9 @@ pub data GaveUp {}
 
 // How often a waiter looks in /proc for the job ahead of it.
 const watch_every = 50ms
+
+// How often it reads the line, since a job that has left lives on until its message is written.
+const read_every = 500ms
 
 // How often the first waiter asks again regardless, in case the limit has changed. Those behind it
 // ask less often, so that a long line doesn't keep the lock busy.
@@ -65,18 +68,28 @@ pub spec fn has_come(deadline: Int?) -> Bool {
   deadline is some(time) and any machine.now() returned now { now.uptime >= time }
 }
 
-// Sleeps until the process is out of the way, as it may be already, or the time is up, or the
-// deadline comes.
+// Returns true if the job ahead has left the line, or this one is going to be refused. It takes no
+// lock. Each job sees a lowered burst for itself, or the delays would add up along the line.
+fn has_news(folder: Path, job: Job, ahead: Job) -> Bool {
+  line = store.load(folder) catch _ { return true }  // Asking will report what's wrong.
+  not line.jobs().has(ahead) or job.labels > line.bucket.limit.burst
+}
+
+// Sleeps until the job ahead is out of the way, as it may be already, or the line has other news,
+// or the time is up, or the deadline comes.
 fn watch(
   signals: SignalQueue,
-  process: ProcessId,
+  folder: Path,
+  job: Job,
+  ahead: Job,
   time: Duration,
   deadline: Int?,
   is_out_of_the_way: fn(Health) -> Bool,
 ) {
-  for _ in 0..time / watch_every {
+  for look in 1..=time / watch_every {
     left = time_left(deadline)
-    if left <= 0s or is_out_of_the_way(machine.health_of(process)) { return }
+    if left <= 0s or is_out_of_the_way(machine.health_of(ahead.process)) { return }
+    if look % (read_every / watch_every) == 0 and has_news(folder, job, ahead) { return }
     ctrl_z.sleep(signals, min(watch_every, left))
   }
 }
@@ -112,13 +125,15 @@ fn ask_until_let_go(signals: SignalQueue, folder: Path, job: Job, deadline: Int?
       :go => return
       :behind(next, jobs_ahead) => watch(
         signals,
-        next.process,
+        folder,
+        job,
+        next,
         ask_every * jobs_ahead,
         deadline,
         health => health is not :alive,
       )
       :printer_busy(running) =>
-        watch(signals, running.process, ask_every, deadline, health => health is :gone)
+        watch(signals, folder, job, running, ask_every, deadline, health => health is :gone)
       :short_of_labels(micros) =>
         ctrl_z.sleep(signals, min(min(micros * 1us, ask_every), max(time_left(deadline), 0s)))
       :too_large(burst) => fail TooLarge { labels: job.labels, burst }
