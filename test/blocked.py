@@ -1,5 +1,6 @@
 #!/usr/bin/env python3
 """Runs the built wrapper, $PROGRAM, with a standard error that nobody is reading."""
+import contextlib
 import fcntl
 import os
 import subprocess
@@ -57,6 +58,14 @@ def hold_printer():
     return holder
 
 
+@contextlib.contextmanager
+def lock():
+    descriptor = os.open(os.environ["LABEL_PACER_DIR"], os.O_RDONLY)
+    fcntl.flock(descriptor, fcntl.LOCK_EX)
+    yield
+    os.close(descriptor)
+
+
 def test_refused_waiter_and_piece_leave_the_line():
     holder = hold_printer()
     job = start_blocked("run", "10", "true")
@@ -87,6 +96,17 @@ def test_job_behind_one_that_gave_up_moves_up():
     assert [other.wait(PATIENCE) for other in ahead] == [0] * 20
     assert behind.wait(1) == 0
     assert outcome(job) == (124, GAVE_UP)
+
+
+def test_job_that_gave_up_without_the_lock_holds_nobody_up():
+    holder = hold_printer()
+    job = start_blocked("run", "--wait", "1s", "1", "true")
+    wait_for_line_of(2)
+    with lock():
+        holder.stdin.close()
+        time.sleep(2.5)
+    assert start("run", "1", "true").wait(1) == 0
+    assert outcome(job) == (124, b"")
 
 
 for name, test in list(globals().items()):
