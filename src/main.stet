@@ -13,7 +13,7 @@ import ./exit { complain, gave_up, interrupted, pacer_failed }
 import ./feed
 import ./handover
 import ./launch { Launcher, Words }
-import ./line { Job, Pid, ProcessId }
+import ./line { Job, Line, Pid, ProcessId }
 import ./lookout
 import ./machine
 import ./report
@@ -57,6 +57,20 @@ claim never uses store.record_end except [lookout.watch]
 // the two that catch signals, the first claims to catch Ctrl-Z, and the second never to lock.
 claim before io.lock(_) inside sockets.receive_signals { true }
 claim never uses sockets.receive_signals except [ctrl_z.put_off, feed.send_batch]
+
+// A message blocks until it's read. So once a job has asked to go, it logs nothing until it has
+// seen that it has no place in the line.
+claim before Log.line(_) {
+  after Line.ask(_, _, _, _, _) returned _ { has_seen_no_place() }
+}
+
+spec fn has_seen_no_place() -> Bool {
+  store.load failed store.Unusable(_)
+    or (last store.load(_) returned line
+      and last machine.this_process() returned own
+      and line.running?.process != own
+      and every job in line.waiting { job.process != own })
+}
 
 // Makes print commands share one speed limit.
 data Options {

@@ -3,6 +3,7 @@
 import contextlib
 import fcntl
 import os
+import resource
 import subprocess
 import time
 
@@ -44,11 +45,15 @@ def outcome(job):
     return job.wait(PATIENCE), message
 
 
-def wait_for_line_of(count):
+def wait_until(condition):
     deadline = time.monotonic() + PATIENCE
-    while len(subprocess.check_output([PROGRAM, "status"]).splitlines()[2:]) != count:
+    while not condition():
         assert time.monotonic() < deadline
         time.sleep(0.005)
+
+
+def wait_for_line_of(count):
+    wait_until(lambda: len(subprocess.check_output([PROGRAM, "status"]).splitlines()[2:]) == count)
 
 
 def hold_printer():
@@ -107,6 +112,72 @@ def test_job_that_gave_up_without_the_lock_holds_nobody_up():
         time.sleep(2.5)
     assert start("run", "1", "true").wait(1) == 0
     assert outcome(job) == (124, b"")
+
+
+def test_job_that_was_refused_without_the_lock_holds_nobody_up():
+    holder = hold_printer()
+    job = start_blocked("run", "--wait", "1s", "10", "true")
+    wait_for_line_of(2)
+    with lock():
+        subprocess.run("sed -i 's/burst\":10/burst\":5/' $LABEL_PACER_DIR/line.json", shell=True)
+        holder.stdin.close()
+        time.sleep(2.5)
+    assert start("run", "1", "true").wait(1) == 0
+    assert outcome(job) == (125, b"")
+
+
+def test_report_of_a_long_wait_for_the_lock_holds_nobody_up():
+    holder = hold_printer()
+    job = start_blocked("run", "1", "true")
+    wait_for_line_of(2)
+    script = "exec ls /proc/self/fd >&2"
+    behind = start("run", "1", "sh", "-c", script, stderr=subprocess.PIPE)
+    wait_for_line_of(3)
+    with lock():
+        holder.stdin.close()
+        report = behind.stderr.readline()
+        assert report == b"label-pacer: still waiting for the lock on the printer's folder\n"
+        time.sleep(1)
+    assert behind.wait(1) == 0
+    assert outcome(job) == (0, b"")
+
+    # Reporting leaves the command's descriptors as they were.
+    assert outcome(behind) == (0, subprocess.run(["sh", "-c", script], capture_output=True).stderr)
+
+
+def test_job_whose_command_cannot_start_frees_the_printer():
+    with open("vanishes", "w"):
+        os.chmod("vanishes", 0o755)
+    holder = hold_printer()
+    job = start_blocked("run", "1", "./vanishes")
+    wait_for_line_of(2)
+    os.remove("vanishes")
+    holder.stdin.close()
+    assert start("run", "1", "true").wait(PATIENCE) == 0
+    assert outcome(job) == (127, b"label-pacer: can't run ./vanishes: no such file or folder\n")
+
+
+def test_job_whose_save_failed_leaves_once_it_can_save():
+    holder = hold_printer()
+    job = start_blocked("run", "1", "true")
+    wait_for_line_of(2)
+    usual = resource.getrlimit(resource.RLIMIT_FSIZE)
+    resource.prlimit(job.pid, resource.RLIMIT_FSIZE, (0, usual[1]))
+    holder.stdin.close()
+    time.sleep(1.5)
+    resource.prlimit(job.pid, resource.RLIMIT_FSIZE, usual)
+    assert start("run", "1", "true").wait(PATIENCE) == 0
+    code, message = outcome(job)
+    assert code == 125 and b"line.json" in message
+
+
+def test_setup_that_replaces_a_damaged_file_frees_the_lock():
+    path = os.environ["LABEL_PACER_DIR"] + "/line.json"
+    os.truncate(path, 0)
+    setup = start_blocked("setup", "--interval", "1ms", "--burst", "5")
+    wait_until(lambda: os.path.getsize(path) > 0)
+    assert start("run", "1", "true").wait(PATIENCE) == 0
+    assert outcome(setup) == (0, b"label-pacer: replacing the damaged line.json\n")
 
 
 for name, test in list(globals().items()):
