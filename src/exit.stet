@@ -1,6 +1,9 @@
 // The wrapper's own exit codes and messages.
+import exec { Exec }
 import io
+import net { Net }
 import system
+import unix { Stderr }
 
 // As with env and timeout, our own failures use a code that print commands seldom do.
 pub const pacer_failed: u8 = 125
@@ -11,6 +14,17 @@ pub const gave_up: u8 = 124
 // What a shell reports for Ctrl-C.
 pub const interrupted: u8 = 130
 
-pub fn complain(exit_code: u8, message: Str) -> u8 {
-  io.report(exit_code, "label-pacer: {system.unquoted_line(message)}")
+fn line_of(message: Str) -> LogLine { "label-pacer: {system.unquoted_line(message)}" }
+
+// This blocks the whole program for as long as standard error is full.
+pub fn complain(exit_code: u8, message: Str) -> u8 { io.report(exit_code, line_of(message)) }
+
+// This only blocks its own task. Each call keeps a descriptor, since closing that would close
+// standard error.
+pub fn say_until_canceled(message: Str) {
+  text = "{line_of(message)}\n"
+  match Exec.standard_stream(:error) {
+    :ok(stream) => _ = Net.write(stream, text)
+    :failed(_) => _ = Stderr.write(text)  // The message may be about having no descriptor left.
+  }
 }

@@ -13,6 +13,7 @@ import ./exit { complain, gave_up, interrupted, pacer_failed }
 import ./feed
 import ./handover
 import ./launch { Launcher, Words }
+import ./leaving
 import ./line { Job, Line, Pid, ProcessId }
 import ./lookout
 import ./machine
@@ -30,6 +31,7 @@ claim never uses programs except [
   Launcher.replace,
   exec.check_exists,
   ctrl_z.suspend,
+  exit.say_until_canceled,
   lookout.post,
   lookout.detach,
   feed.send,
@@ -50,8 +52,10 @@ claim never uses files except [
   handover.receive,
 ]
 
-// Apart from the next job, only a lookout that has seen it says that a command has ended.
-claim never uses store.record_end except [lookout.watch]
+// Apart from the next job, only a lookout that has seen it says that a command has ended. A job
+// only says so of itself if it isn't going to start one.
+claim never uses store.record_end except [lookout.watch, leaving.leave]
+claim before Launcher.replace(_, _) { leaving.leave never called }
 
 // Nobody can be suspended by Ctrl-Z while they hold the lock, and so hold everybody else up. Of
 // the two that catch signals, the first claims to catch Ctrl-Z, and the second never to lock.
@@ -122,8 +126,9 @@ fn set_up(folder: Path, options: Setup) -> u8 {
 }
 
 // The codes are a shell's.
-fn cannot_run(program: Str, reason: system.FsError) -> u8 {
-  complain(if reason is :missing { 127 } else { 126 }, "can't run {program}: {reason}")
+fn cannot_run(folder: Path, program: Str, reason: system.FsError) -> u8 {
+  exit_code: u8 = if reason is :missing { 127 } else { 126 }
+  leaving.complain(folder, exit_code, "can't run {program}: {reason}")
 }
 
 fn is_inside_running_job(folder: Path, pid: Pid) -> Bool {
@@ -138,10 +143,10 @@ fn is_inside_running_job(folder: Path, pid: Pid) -> Bool {
 }
 
 // A mistyped command shouldn't wait in line, or use up labels. This returns the exit code for one.
-fn refuse_command(words: Words) -> u8? {
+fn refuse_command(folder: Path, words: Words) -> u8? {
   match Launcher.check(words) {
     :found => none
-    :failed(reason) => cannot_run(words[0], reason)
+    :failed(reason) => cannot_run(folder, words[0], reason)
     :timed_out | :canceled | :malformed => complain(pacer_failed, "couldn't look for {words[0]}")
   }
 }
@@ -186,7 +191,7 @@ fn run(
 
   words = Words.of(copy if rest.first() == "--" { rest[1..] } else { rest })
     else return complain(pacer_failed, "a command has to follow the number of labels")
-  if refuse_command(words) is some(exit_code) { return exit_code }
+  if refuse_command(folder, words) is some(exit_code) { return exit_code }
 
   program = words[0]
   job = Job { process: machine.this_process(), labels, program, joined: machine.now().uptime }
@@ -198,8 +203,9 @@ fn run(
   }
 
   match Launcher.replace(words, job, piece) {
-    :failed(reason) => cannot_run(program, reason)
-    :timed_out | :canceled | :malformed => complain(pacer_failed, "{program} wasn't started")
+    :failed(reason) => cannot_run(folder, program, reason)
+    :timed_out | :canceled | :malformed =>
+      leaving.complain(folder, pacer_failed, "{program} wasn't started")
   }
 }
 
@@ -222,7 +228,8 @@ fn run_as_asked(folder: Path, labels: Labels, rest: [Text], options: Run) -> u8 
 
 fn run_piece(folder: Path, size: Size, copies: Labels, rest: [Text]) -> u8 {
   run(folder, copies, rest, piece: handover.receive(folder, size)) catch turn.TooLarge(piece) {
-    complain(pacer_failed, "the burst is now {piece.burst}, so a piece of {copies} no longer fits")
+    message = "the burst is now {piece.burst}, so a piece of {copies} no longer fits"
+    leaving.complain(folder, pacer_failed, message)
   }
 }
 
@@ -242,7 +249,7 @@ fn feed_input(folder: Path, words: Words, options: Feed) -> u8 {
       and made == sent
   }
 
-  if refuse_command(words) is some(exit_code) { return exit_code }
+  if refuse_command(folder, words) is some(exit_code) { return exit_code }
   refuse_nesting(folder, machine.this_process().pid)
 
   input = io.read_stdin(zpl.max_input_bytes) catch io.Error { reason: :too_large, .. } {
@@ -298,12 +305,13 @@ fn main() -> u8 {
         "--piece has to be from 1 to the burst, which is {burst}"
       batch.Refusal(:label_too_large(number, burst)) =>
         "label {number} has more copies than the burst, which is {burst}"
-      turn.GaveUp(_) => return complain(gave_up, "gave up waiting, and nothing was sent")
+      turn.GaveUp(_) =>
+        return leaving.complain(folder, gave_up, "gave up waiting, and nothing was sent")
       handover.CalledOff(_) => return interrupted
       io.Error(cause) => "{cause}"
       error.Error(cause) => "{cause}"
     }
 
-    complain(pacer_failed, message)
+    leaving.complain(folder, pacer_failed, message)
   }
 }

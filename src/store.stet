@@ -88,13 +88,17 @@ pub fn set_up(folder: Path, limit: Limit) {
 
   io.make_folders(folder)
   locked = lock(folder)
+  var was_damaged = false
   var line = load(folder) catch Unusable(problem) {
-    if problem is :damaged { Log.line("label-pacer: replacing the damaged line.json") }
+    was_damaged = problem is :damaged
     Line.new(limit, machine.now())
   }
 
   line.set_limit(limit, machine.now())
   save(locked, line)
+
+  _ = take locked  // Nobody is to wait for the lock while the message is blocked.
+  if was_damaged { Log.line("label-pacer: replacing the damaged line.json") }
 }
 
 // Asks whether the job may go. What the answer changed is on the disk before it's returned.

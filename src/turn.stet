@@ -5,6 +5,7 @@ import sockets { SignalQueue }
 import tasks
 import ./bucket { Labels }
 import ./ctrl_z
+import ./exit
 import ./line { Answer, Job }
 import ./machine { Health }
 import ./store
@@ -49,7 +50,10 @@ pub fn retry_while_busy<R, E>(signals: SignalQueue, change: fn() -> R fails stor
       delay = if waited < short_wait { 1ms } else { retries.next_delay() }
       ctrl_z.sleep(signals, delay)
       if waited < long_wait <= waited + delay {
-        Log.line("label-pacer: still waiting for the lock on the printer's folder")
+        // We may have a place in the line, so this is dropped if it's blocked.
+        tasks.limit_waits(watch_every, () => {
+          exit.say_until_canceled("still waiting for the lock on the printer's folder")
+        })
       }
 
       waited += delay

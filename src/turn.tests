@@ -1,6 +1,8 @@
+import exec { Exec, FakeExec, FakeStreams }
+import net { Net }
 import sockets { Signals }
 
-with Signals = sockets.FakeSignals.new()
+with Signals = sockets.FakeSignals.new(), Exec = FakeExec.new(), Net = FakeStreams.new()
 
 test "a long wait for the lock goes on, and is reported once" {
   start = Clock.monotonic()
@@ -13,5 +15,6 @@ test "a long wait for the lock goes on, and is reported once" {
     expect 1m <= waited < 1m + 100ms
   })
 
-  expect Log.line.calls.size == 1
+  // The fake has no stream for standard error, so the report is written the plain way.
+  expect Stderr.write.calls.size == 1
 }

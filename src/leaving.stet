@@ -1,0 +1,58 @@
+// A job that fails may still have its place, or the printer. Exiting would free either, but its
+// message comes first, and nobody may be reading that.
+import sockets { SignalQueue }
+import tasks
+import ./ctrl_z
+import ./exit
+import ./machine
+import ./store
+
+// How often a job whose message is blocked tries to leave the line.
+const try_every = 50ms
+
+// How many times it may find the lock held. That's short enough to give up within a second.
+const tries_for_lock = 3
+
+// Only returns false if this process surely has neither a place nor the printer.
+fn may_be_in_line(folder: Path) -> Bool {
+  own = machine.this_process() catch _ { return true }
+  line = store.load(folder) catch e { return e is not store.Unusable(_) }
+  line.running?.process == own or line.waiting.any(job => job.process == own)
+}
+
+// Gives up this process's place, or the printer, just as its end would.
+fn leave(folder: Path) {
+  claim before store.record_end(printer, ended, _) {
+    printer == folder and last machine.this_process() returned ended
+  }
+
+  store.record_end(folder, machine.this_process(), machine.now())
+}
+
+// Leaves the line as soon as that can be saved, and then sleeps until it's canceled. It only
+// returns if it can't get the lock.
+fn stay_out_of_line(signals: SignalQueue, folder: Path) {
+  var tries_left = tries_for_lock
+  while tries_left > 0 {
+    ctrl_z.sleep(signals, try_every)
+    if may_be_in_line(folder) {
+      leave(folder) catch e {
+        if e is store.Busy(_) { tries_left -= 1 }
+      }
+    } else {
+      ctrl_z.sleep(signals, forever)
+    }
+  }
+}
+
+// Like `exit.complain`, but it holds nobody up while the message is blocked. A job that can't get
+// the lock drops the message, so that it can leave by exiting.
+pub fn complain(folder: Path, exit_code: u8, message: Str) -> u8 {
+  if not may_be_in_line(folder) { return exit.complain(exit_code, message) }
+
+  tasks.cancel_when(
+    () => ctrl_z.put_off(signals => stay_out_of_line(signals, folder)),
+    () => exit.say_until_canceled(message),
+  ) catch _ {}  // It was canceled, since the message has been written.
+  exit_code
+}
