@@ -40,6 +40,8 @@ Otherwise it gives up within a second, with its input unread and nothing paid. I
 
     label-pacer: gave up waiting, and nothing was sent
 
+If that message is blocked, as by a full pipe, the job leaves the line and then waits to write it. If it can't get the lock to leave, it exits without the message. A job that's refused does the same.
+
 A command that has started has no time limit, and may exit with 124 itself. `feed` doesn't take the option.
 
 ## Feeding a large batch
@@ -78,16 +80,17 @@ Proved of the decision that's made each time a job asks to go (src/line.stet and
 - While a command runs, the bucket holds no more than the burst less its labels, or nothing if there's no room. Its end neither gives labels nor takes any, and the bucket fills to the burst from then on. `status` works out the same count that a job would find.
 - **Changing the limit makes no labels.** A different limit starts with an empty bucket, even straight after a restart. So however often it's changed, each label beyond the first burst costs the interval that's in force when it goes.
 - **The order.** A job that asks is let go exactly when no command is running, everybody ahead of it is dead or suspended, and the bucket has its labels. No job gets the printer in any other way.
-- Live waiters keep their order, and a newcomer goes behind them. A change of limit keeps the running job and the waiters. While a waiter is alive and awake, only those ahead of it can go or take labels, so later ones can't take what a big batch is waiting for.
-- **Time limits.** All of that holds with `--wait` too. A job that asks before its time is up isn't told to give up, and one that asks later is never told to wait. One that's told to give up pays nothing, and loses its place at once. That it then holds nobody up isn't proved (see REVIEWS.md).
+- Live waiters keep their order, and a newcomer goes behind them. A change of limit keeps the running job and the waiters. While a waiter is alive and awake, and hasn't been refused or given up, only those ahead of it can go or take labels, so later ones can't take what a big batch is waiting for.
+- **Time limits.** All of that holds with `--wait` too. A job that asks before its time is up isn't told to give up, and one that asks later is never told to wait. One that's told to give up, or is refused as too large, pays nothing and loses its place at once. That those behind it soon notice is only tested.
 
 Proved of the program around it (src/store.stet, src/machine.stet, src/turn.stet, src/lookout.stet, src/ctrl_z.stet and src/main.stet):
 - No command is started until its job has been let go, and line.json has been saved with it as the running one.
-- `run` only gives up under `--wait`, and only once that time has passed. Such a job was never let go, and its command was never started. If it can't get the lock, it gives up without asking, and so keeps its place until it exits.
+- `run` only gives up under `--wait`, and only once that time has passed. Such a job was never let go, and its command was never started. If it can't get the lock, it gives up without asking.
+- Once a job has asked to go, it only logs a message, which may block, after it has read the line and found itself neither waiting nor running, or found the file missing or damaged. Otherwise it writes the message in a task of its own, and that this holds nobody up is only tested.
 - Each decision uses the saved line, the job's own time limit, a look in /proc for every job in that line, and the time since the boot, which is read last. A job only counts as dead if that look reports it as missing, ended or replaced by another process.
 - A job saves just the line that the decision left, and gets no answer until any change is saved. A saved line reads back the same.
 - `setup` saves the line that it found, with the limit set on it. It only starts a new line, with an empty bucket, if the file is missing or damaged.
-- A lookout only records the end of a process that it found gone, with a time that it read afterward. It saves the line with just that end added.
+- A lookout only records the end of a process that it found gone, with a time that it read afterward. It saves the line with just that end added. A job that fails only records its own end, and starts no command after that.
 - Only a job, `setup` and a lookout save the file. Each holds an exclusive lock from before it reads until after it saves, and catches Ctrl-Z meanwhile.
 
 Proved of feeding (src/zpl.stet, src/batch.stet, src/feed.stet and src/main.stet):
@@ -105,6 +108,7 @@ Only tested, on a simulated machine:
 - Reading the command line, and what `status` prints.
 - Reading /proc, where a missing or forbidden entry counts as a dead job, and any other error doesn't. An entry whose thread was removed during the read is read again.
 - That `--wait` gives up within a second and refuses what `run` does, even while the lock is held, and spares a command that has started.
+- That any mix of jobs that were refused or gave up, and haven't exited, delays the one behind by less than a second.
 - For `feed`: which inputs are refused, its messages and exit codes, batches that take turns, and Ctrl-C, a kill or a disk failure partway.
 
 Only tested, with the built program:
@@ -114,7 +118,8 @@ Only tested, with the built program:
 - That a lookout outlives a kill of the job's group, is no child of the command, holds none of its streams, and exits.
 - That a wrapper is refused as being inside a running job just when it is.
 - Passing on arguments, input, variables, signal settings and exit status.
-- That a job that gives up leaves its input unread, and that a crowd of them holds nobody up. If its standard error is blocked, the test only shows that it leaves the line. A job that was already waiting behind it can then be held up.
+- That a job that gives up leaves its input unread, and that a crowd of them holds nobody up.
+- That a blocked message holds nobody up, and comes once it's read, unless the job couldn't get the lock. That covers a refusal, giving up, a command that can't start, a failed save and `setup`.
 - For `feed`: the largest input, several batches among reprints, Ctrl-Z, that Ctrl-C ends a shell loop, and that killing it stops a waiting piece and spares a running one.
 
 Checked at run time: the ranges of the numbers on the command line and in line.json, and any arithmetic or index that the compiler couldn't prove safe.
