@@ -11,6 +11,7 @@ PROGRAM = os.environ["PROGRAM"]
 PATIENCE = 120  # seconds
 LARGEST = 256 << 20
 FIVE = b"~SD20\n" + b"".join(b"^XA^FD%c^FS^XZ\n" % letter for letter in b"abcde")
+THREE = b"^XAa^XZ^XAb^XZ^XAc^XZ"
 SHOW = ["sh", "-c", "cat; echo '|'"]
 
 
@@ -23,9 +24,9 @@ def set_up(burst, interval_us=1000):
         json.dump({"boot": "an earlier boot", "bucket": bucket, "waiting": []}, file)
 
 
-def feed(data, *arguments):
+def feed(data, *arguments, **options):
     command = [PROGRAM, "feed", *arguments]
-    done = subprocess.run(command, input=data, capture_output=True, timeout=PATIENCE)
+    done = subprocess.run(command, input=data, capture_output=True, timeout=PATIENCE, **options)
     return done.returncode, done.stdout, done.stderr
 
 
@@ -97,6 +98,26 @@ def test_killed_command_stops_the_batch():
     script = 'piece=$(cat); echo "$piece|"; case $piece in *c*) kill -TERM $$;; esac'
     result = feed(b"^XAa^PQ9^XZ^XAb^XZ^XAc^XZ^XAd^XZ", "--from", "2", "sh", "-c", script)
     assert result == (143, b"^XAb^XZ|\n^XAc^XZ|\n", stopped_at(3, 4))
+
+
+def test_sigterm_stops_a_batch_after_its_running_piece():
+    set_up(2)
+    command = ["sh", "-c", "kill -TERM $PPID; sleep 0.3; cat; echo"]
+    assert feed(THREE, *command) == (-signal.SIGTERM, b"^XAa^XZ\n", stopped_at(2, 3))
+    assert feed(THREE, "--from", "3", *command) == (0, b"^XAc^XZ\n", b"")
+
+
+def test_sighup_stops_a_batch_unless_it_is_ignored():
+    def with_sighup(action):
+        return {"preexec_fn": lambda: signal.signal(signal.SIGHUP, action)}
+
+    set_up(2)
+    script = "kill -HUP $PPID; sleep 0.3; cat; echo; exit 7"
+    result = feed(THREE, "--from", "2", "sh", "-c", script, **with_sighup(signal.SIG_DFL))
+    assert result == (-signal.SIGHUP, b"^XAb^XZ\n", stopped_at(2, 3))
+
+    result = feed(THREE, "sh", "-c", "kill -HUP $PPID $$; cat; echo", **with_sighup(signal.SIG_IGN))
+    assert result == (0, b"^XAa^XZ\n^XAb^XZ\n^XAc^XZ\n", b"")
 
 
 def test_only_the_exit_status_counts():
