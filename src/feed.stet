@@ -152,6 +152,15 @@ pub fn send_batch(folder: Path, words: Words, batch: Batch) -> u8 {
     last send_pieces(folder, words, batch, _) returned exit_code and exit_code == result
   }
 
+  // Each signal that asks us to stop is caught, unless the caller ignores it. Ctrl-\ never is.
+  claim before sockets.receive_signals(caught, _) {
+    not caught.has(:quit) and every signal in [SignalKind.int, :term, :hup] {
+      any machine.ignores(asked) returned is_ignored {
+        asked == signal and caught.has(signal) != is_ignored
+      }
+    }
+  }
+
   // A batch that was all sent ends with 0, whatever was pressed.
   claim before Signals.exit_with_signal(signal) {
     signal is :int

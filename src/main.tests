@@ -4,7 +4,7 @@ import io
 import json
 import sim
 import tasks
-import unix { Process }
+import unix { Process, SignalKind }
 import server/scenarios {
   CommandResult, HostProcess, start_command, becomes_true, check_all_or_nothing, move_clock,
   read_file, run_command, set_disk_fault, wait, write_file,
@@ -897,7 +897,7 @@ test "no piece starts once feed has been killed" with scenarios {
   with_printer(() => {
     job = start_feed("lp", batch_of(5))
     wait(3s)
-    job.signal(each(:kill, :term))
+    job.signal(each(:kill, :quit))
     wait(1m)
     expect pieces_sent(job) == [(batch_of(2), 2)]
   })
@@ -907,32 +907,36 @@ test "a running piece keeps the printer though feed has been killed" with scenar
   with_printer(() => {
     job = start_feed("lp 30", batch_of(5))
     wait(3s)
-    job.signal(each(:kill, :term))
+    job.signal(each(:kill, :quit))
     expect seconds_let_go([queue("1 lp")], 0) == [32]
     wait(1m)
     expect pieces_sent(job) == [(batch_of(2), 2)]
   })
 }
 
-test "Ctrl-C calls off a waiting piece, which costs nothing" with scenarios {
+const stop_signals: List<SignalKind> = [:int, :term, :hup]
+
+test "a stop signal calls off a waiting piece, which costs nothing" with scenarios {
+  signal = each(stop_signals)
   with_printer(() => {
     job = start_feed("lp", batch_of(5))
     wait(3s)
-    job.signal(:int)
-    expect job.wait_for_exit(100ms) == 130 and job.stderr() == stopped_at(3, 5)
+    job.signal(signal)
+    expect job.wait_for_exit(100ms) == 128 + signal.number and job.stderr() == stopped_at(3, 5)
     expect status() == idle_with(1)
     wait(1m)
     expect pieces_sent(job) == [(batch_of(2), 2)]
   })
 }
 
-test "after Ctrl-C, a running piece that succeeds counts as sent" with scenarios {
-  (count, exit_code, message) = each((5, 130, stopped_at(3, 5)), (2, 0, ""))
+test "after a stop signal, a running piece that succeeds counts as sent" with scenarios {
+  signal = each(stop_signals)
+  (count, exit_code, message) = each((5, 128 + signal.number, stopped_at(3, 5)), (2, 0, ""))
   with_printer(() => {
     job = start_feed("lp 30", batch_of(count))
     for _ in 0..each(1, 2) {
       wait(3s)
-      job.signal(:int)
+      job.signal(signal)
     }
 
     expect job.wait_for_exit(1m) == exit_code and job.stderr() == message
@@ -940,13 +944,22 @@ test "after Ctrl-C, a running piece that succeeds counts as sent" with scenarios
   })
 }
 
-test "whenever Ctrl-C comes, going on from the label that's named sends the rest" with scenarios {
+type StopSignal = SignalKind where it is :int | :term | :hup
+type Pause = Duration where 0s <= it <= 1500ms
+
+// Sends each signal after its pause. `feed` dies of one of them, and going on from the label that
+// it names sends just the rest.
+fn expect_batch_can_go_on(command: Str, signals: [(Pause, StopSignal)]) {
   with_printer(() => {
     wait(1m)
-    job = start_feed("--piece 1 lp", batch_of(7))
-    wait(each(0..60) * 3ms)
-    job.signal(:int)
-    expect job.wait_for_exit(1s) == 130
+    job = start_feed("--piece 1 {command}", batch_of(7))
+    for (pause, signal) in signals {
+      wait(pause)
+      job.signal(signal)
+    }
+
+    exit_code = job.wait_for_exit(1s)
+    expect signals.any(((_, signal)) => exit_code == 128 + signal.number)
     next = pieces_sent(job).size + 1
     expect job.stderr() == stopped_at(next, 7)
 
@@ -954,6 +967,17 @@ test "whenever Ctrl-C comes, going on from the label that's named sends the rest
     expect rest.wait_for_exit(1m) == 0
     expect (pieces_sent(job) + pieces_sent(rest)).map(piece => piece.0).join("") == batch_of(7)
   })
+}
+
+test "whenever Ctrl-C comes, going on from the label that's named sends the rest" with scenarios {
+  expect_batch_can_go_on("lp", [(each(0..60) * 3ms, :int)])
+}
+
+test "whichever signals stop a batch, and whenever, it says where to go on" (
+  signals: [(Pause, StopSignal); 3],
+  is_slow: Bool,
+) with scenarios {
+  expect_batch_can_go_on(if is_slow { "lp 1" } else { "lp" }, signals)
 }
 
 test "whatever fails while feeding, what's sent is the batch's start, at the pace" with scenarios {

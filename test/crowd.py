@@ -6,13 +6,16 @@ import fcntl
 import itertools
 import json
 import os
+import pty
 import random
 import signal
 import subprocess
+import termios
 import time
 
 PROGRAM = os.environ["PROGRAM"]
 PATIENCE = 120  # seconds, after which the line counts as blocked
+STOP_SIGNALS = [signal.SIGINT, signal.SIGTERM, signal.SIGHUP]
 started = []
 
 
@@ -405,7 +408,7 @@ def test_wrapper_is_refused_just_if_the_running_command_started_it():
 
 def start_feed(data, *arguments, **options):
     pipes = {"stdin": subprocess.PIPE, "stdout": subprocess.PIPE, "stderr": subprocess.PIPE}
-    process = subprocess.Popen([PROGRAM, "feed", *arguments], **pipes, **options)
+    process = subprocess.Popen([PROGRAM, "feed", *arguments], **{**pipes, **options})
     started.append(process)
     process.stdin.write(data)
     process.stdin.close()
@@ -420,11 +423,13 @@ def outcome(feed):
 def test_waiting_piece_leaves_when_feed_is_killed():
     set_up("orphan", "1h", 5)
     paid_until = empty_at("orphan")
-    for ending in [signal.SIGKILL, signal.SIGTERM]:
-        feed = start_feed(b"^XA^XZ", "cat")
+    for ending in [signal.SIGKILL, signal.SIGQUIT]:
+        feed = start_feed(b"^XA^XZ", "cat", preexec_fn=as_foreground_job)
         wait_until(pids_in_line)
         feed.send_signal(ending)
-        assert outcome(feed) == (-ending, b"", b"")
+        code, output, error = outcome(feed)
+        assert (code, output) == (-ending, b"") and b"label-pacer:" not in error
+        assert error == b"" or ending == signal.SIGQUIT  # At that, Stet lists what it waited for.
         wait_until(lambda: not pids_in_line())
         assert empty_at("orphan") == paid_until
 
@@ -436,27 +441,50 @@ def stopped_at(number, total):
 
 def as_foreground_job():
     as_shell_job()
-    signal.signal(signal.SIGINT, signal.SIG_DFL)
+    for number in [*STOP_SIGNALS, signal.SIGQUIT]:
+        signal.signal(number, signal.SIG_DFL)
 
 
-def test_ctrl_c_stops_a_batch():
-    set_up("ctrl_c", "1ms", 2)
+def test_stop_signal_calls_off_a_waiting_piece():
+    set_up("called_off", "1ms", 2)
     holder = hold_printer()
-    for press in [os.killpg, os.kill]:
+    for stop, send in itertools.product(STOP_SIGNALS, [os.killpg, os.kill]):
         feed = start_feed(b"^XAa^XZ^XAb^XZ", "cat", preexec_fn=as_foreground_job)
         wait_until(lambda: len(pids_in_line()) == 2)
-        press(feed.pid, signal.SIGINT)
-        assert outcome(feed) == (-signal.SIGINT, b"", stopped_at(1, 2))
+        send(feed.pid, stop)
+        assert outcome(feed) == (-stop, b"", stopped_at(1, 2))
         assert pids_in_line() == [holder.pid]
-    holder.stdin.close()
+
+
+def test_stop_signal_leaves_a_running_piece_to_its_command():
+    set_up("left", "1ms", 2)
 
     # The command dies of it, or catches it and then fails or succeeds.
-    for trap, number in [("-", 1), ("'exit 3'", 1), ("'exit 0'", 2)]:
-        script = f"trap {trap} INT; echo; while :; do sleep 0.01; done"
+    traps = [("-", 1), ("'exit 3'", 1), ("'exit 0'", 2)]
+    for stop, (trap, number) in itertools.product(STOP_SIGNALS, traps):
+        script = f"exec 2> /dev/null; trap {trap} {stop.value}; echo; while :; do sleep 0.01; done"
         feed = start_feed(b"^XAa^XZ^XAb^XZ", "sh", "-c", script, preexec_fn=as_foreground_job)
         assert feed.stdout.readline() == b"\n"
-        os.killpg(feed.pid, signal.SIGINT)
-        assert outcome(feed) == (-signal.SIGINT, b"", stopped_at(number, 2))
+        os.killpg(feed.pid, stop)
+        assert outcome(feed) == (-stop, b"", stopped_at(number, 2))
+
+
+def test_feed_waits_for_its_piece_though_its_terminal_has_gone():
+    def as_session_leader():
+        os.setsid()
+        fcntl.ioctl(2, termios.TIOCSCTTY, 0)
+        signal.signal(signal.SIGHUP, signal.SIG_DFL)
+
+    set_up("hung_up", "1ms", 2)
+    window, terminal = pty.openpty()
+    script = "echo; sleep 0.5; cat >> hung_up/sent"
+    options = {"stderr": terminal, "preexec_fn": as_session_leader}
+    feed = start_feed(b"^XAa^XZ^XAb^XZ", "sh", "-c", script, **options)
+    assert feed.stdout.readline() == b"\n"
+    os.close(terminal)
+    os.close(window)
+    assert feed.wait(PATIENCE) == -signal.SIGHUP
+    assert open("hung_up/sent").read() == "^XAa^XZ"
 
 
 def test_ctrl_c_ends_a_shell_loop_around_feed():
@@ -482,18 +510,19 @@ def test_feed_only_dies_of_a_ctrl_c_that_stopped_its_batch():
         assert outcome(feed) == expected
 
 
-def test_batch_goes_on_through_a_ctrl_c_that_its_caller_ignores():
+def test_batch_goes_on_through_a_signal_that_its_caller_ignores():
     def as_background_job():
         as_shell_job()
-        signal.signal(signal.SIGINT, signal.SIG_IGN)
+        signal.signal(stop, signal.SIG_IGN)
 
     set_up("ignored", "1ms", 2)
-    holder = hold_printer()
-    feed = start_feed(b"^XAa^XZ^XAb^XZ", "cat", preexec_fn=as_background_job)
-    wait_until(lambda: len(pids_in_line()) == 2)
-    os.killpg(feed.pid, signal.SIGINT)
-    holder.stdin.close()
-    assert outcome(feed) == (0, b"^XAa^XZ^XAb^XZ", b"")
+    for stop in STOP_SIGNALS:
+        holder = hold_printer()
+        feed = start_feed(b"^XAa^XZ^XAb^XZ", "cat", preexec_fn=as_background_job)
+        wait_until(lambda: len(pids_in_line()) == 2)
+        os.killpg(feed.pid, stop)
+        holder.stdin.close()
+        assert outcome(feed) == (0, b"^XAa^XZ^XAb^XZ", b"")
 
 
 def test_killed_waiting_piece_stops_its_batch():

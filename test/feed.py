@@ -30,6 +30,10 @@ def feed(data, *arguments, **options):
     return done.returncode, done.stdout, done.stderr
 
 
+def with_signal(number, action):
+    return {"preexec_fn": lambda: signal.signal(number, action)}
+
+
 def stopped_at(number, total):
     advice = f"so check the printer and go on with --from {number}"
     return f"label-pacer: stopped at label {number} of {total}, {advice}\n".encode()
@@ -108,15 +112,13 @@ def test_sigterm_stops_a_batch_after_its_running_piece():
 
 
 def test_sighup_stops_a_batch_unless_it_is_ignored():
-    def with_sighup(action):
-        return {"preexec_fn": lambda: signal.signal(signal.SIGHUP, action)}
-
+    heeding, ignoring = (with_signal(signal.SIGHUP, it) for it in [signal.SIG_DFL, signal.SIG_IGN])
     set_up(2)
     script = "kill -HUP $PPID; sleep 0.3; cat; echo; exit 7"
-    result = feed(THREE, "--from", "2", "sh", "-c", script, **with_sighup(signal.SIG_DFL))
+    result = feed(THREE, "--from", "2", "sh", "-c", script, **heeding)
     assert result == (-signal.SIGHUP, b"^XAb^XZ\n", stopped_at(2, 3))
 
-    result = feed(THREE, "sh", "-c", "kill -HUP $PPID $$; cat; echo", **with_sighup(signal.SIG_IGN))
+    result = feed(THREE, "sh", "-c", "kill -HUP $PPID $$; cat; echo", **ignoring)
     assert result == (0, b"^XAa^XZ\n^XAb^XZ\n^XAc^XZ\n", b"")
 
 
@@ -149,9 +151,10 @@ def test_running_piece_is_whole_though_feed_is_killed():
     set_up(1)
     label = b"^XA" + bytes(5 << 20) + b"^XZ"
     os.mkfifo("killed")
-    for ending in [signal.SIGKILL, signal.SIGTERM]:
+    for ending in [signal.SIGKILL, signal.SIGQUIT]:
         command = [PROGRAM, "feed", "sh", "-c", "echo; read _ < killed; cat"]
-        process = subprocess.Popen(command, stdin=subprocess.PIPE, stdout=subprocess.PIPE)
+        pipes = {"stdin": subprocess.PIPE, "stdout": subprocess.PIPE, "stderr": subprocess.DEVNULL}
+        process = subprocess.Popen(command, **pipes, **with_signal(signal.SIGQUIT, signal.SIG_DFL))
         process.stdin.write(label * 2)
         process.stdin.close()
         assert process.stdout.readline() == b"\n"

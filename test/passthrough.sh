@@ -47,7 +47,7 @@ pwd; umask; ulimit -a; ls /proc/self/fd
 grep -E '^(SigBlk|SigIgn|NoNewPrivs)' /proc/self/status
 env | grep -av -e ^STET_ -e ^LABEL_PACER_JOB= -e ^_= | sort
 END
-for change in : 'trap "" HUP INT PIPE TSTP; umask 027; ulimit -Sn 100; export ODD="$3" EMPTY='; do
+for change in : 'trap "" HUP INT PIPE TERM TSTP; umask 027; ulimit -Sn 100; export ODD="$3" EMPTY='; do
   (eval "$change"; expect_exit 0 sh inherited)
   mv out direct
   (eval "$change"; expect_exit 0 "$PROGRAM" run 1 sh inherited)
