@@ -56,13 +56,15 @@ A command that has started has no time limit, and may exit with 124 itself. `fee
 - Each piece is an ordinary job, which joins the back of the line once the one before has ended. So a reprint waits for one piece at most.
 - `feed` exits with 125, and sends nothing, if the input is too large, has no label or ends inside one, if a label that's to be sent has more copies than the burst, or if `--piece` or `--from` is out of range.
 
-If a piece fails, is killed or no longer fits the burst, or you press Ctrl-C, no later piece is sent. `feed` names the first label that isn't known to have been sent:
+If a piece fails, is killed or no longer fits the burst, or `feed` gets SIGINT (Ctrl-C), SIGTERM or SIGHUP, no later piece is sent. `feed` names the first label that isn't known to have been sent:
 
     label-pacer: stopped at label 41 of 120, so check the printer and go on with --from 41
 
-It then exits with the piece's status, or 128 plus the signal, or 125 for the burst. If Ctrl-C stopped the batch, it dies of SIGINT whatever the piece's status, which also ends a shell loop around it. A batch that was all sent exits with 0 even after Ctrl-C, so that loop goes on.
+It then exits with the piece's status, or 128 plus the signal, or 125 for the burst.
 
-Labels are numbered from 1 at the start of the input, whatever their copies. If `feed` itself is killed, a waiting piece leaves the line, and a running one carries on with all its input.
+At one of those three signals, `feed` waits for a running piece, without passing the signal on. It then dies of the signal, or of any one if it got several, whatever the piece's status, and even if its terminal has gone. So Ctrl-C also ends a shell loop around it. A batch that was all sent exits with 0 even then, so that loop goes on. A signal that the caller ignores, as under `nohup`, does nothing.
+
+Labels are numbered from 1 at the start of the input, whatever their copies. SIGKILL and Ctrl-\ end `feed` at once, and it names no label. A waiting piece leaves the line, and a running one carries on with all its input.
 
 ## How it works
 The folder's line.json holds the limit, the bucket, the line and the kernel's boot id. A wrapper locks the folder, decides, replaces the file whole, and unlocks before it sleeps. Time is measured from the boot, so the date plays no part. A job is known by its process number and start time, and is dropped once /proc no longer shows it. After a restart the line is empty, and the bucket fills from nothing, starting when the machine came up.
@@ -98,7 +100,7 @@ Proved of feeding (src/zpl.stet, src/batch.stet, src/feed.stet and src/main.stet
 - A piece has whole labels, just their bytes and the sum of their copies, and as many labels as fit. The pieces, joined in order, are exactly the input from the chosen label up to any stop, or to its end.
 - `feed` starts each piece's wrapper once, in order, and only after the one before has exited with 0. It writes that wrapper nothing but the piece.
 - A batch only succeeds if every piece did. Otherwise it stops at the first label of the first piece that didn't. That the message gives the right number for `--from` is only tested.
-- `feed` only asks to die of SIGINT if it has noticed Ctrl-C and the batch didn't succeed. That it does die then is only tested.
+- While it sends, `feed` catches each of SIGINT, SIGTERM and SIGHUP unless /proc shows it as ignored, and never Ctrl-\. It only asks to die of a signal that it has noticed, and only if the batch didn't succeed. That it does die then is only tested.
 - A piece's wrapper waits and starts its command by the same code as `run`, so the rules above hold for it. That it's given the right printer, command and number of copies, and that all the piece's bytes reach the command, is only tested.
 
 Only tested, on a simulated machine:
@@ -109,7 +111,7 @@ Only tested, on a simulated machine:
 - Reading /proc, where a missing or forbidden entry counts as a dead job, and any other error doesn't. An entry whose thread was removed during the read is read again.
 - That `--wait` gives up within a second and refuses what `run` does, even while the lock is held, and spares a command that has started.
 - That any mix of jobs that were refused or gave up, and haven't exited, delays the one behind by less than a second.
-- For `feed`: which inputs are refused, its messages and exit codes, batches that take turns, and Ctrl-C, a kill or a disk failure partway.
+- For `feed`: which inputs are refused, its messages and exit codes, batches that take turns, and any mix of those three signals, a kill or a disk failure partway.
 
 Only tested, with the built program:
 - That the boot id and the clock are the kernel's.
@@ -120,7 +122,7 @@ Only tested, with the built program:
 - Passing on arguments, input, variables, signal settings and exit status.
 - That a job that gives up leaves its input unread, and that a crowd of them holds nobody up.
 - That a blocked message holds nobody up, and comes once it's read, unless the job couldn't get the lock. That covers a refusal, giving up, a command that can't start, a failed save and `setup`.
-- For `feed`: the largest input, several batches among reprints, Ctrl-Z, that Ctrl-C ends a shell loop, and that killing it stops a waiting piece and spares a running one.
+- For `feed`: the largest input, several batches among reprints, Ctrl-Z, that Ctrl-C ends a shell loop, a closed terminal, ignored signals, and that killing it stops a waiting piece and spares a running one.
 
 Checked at run time: the ranges of the numbers on the command line and in line.json, and any arithmetic or index that the compiler couldn't prove safe.
 

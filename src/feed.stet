@@ -6,7 +6,7 @@ import net { Net }
 import sockets { SignalQueue, Signals }
 import unix { Process, SignalKind }
 import ./batch { Batch, Piece }
-import ./exit { complain, interrupted, pacer_failed }
+import ./exit { complain, pacer_failed }
 import ./launch { Words }
 import ./machine
 
@@ -40,18 +40,22 @@ fn start_wrapper(folder: Path, words: Words, piece: Piece) -> DetachedResult {
   exec.start_detached(exec.any_program(all[0], all[1..]), like_us)
 }
 
-// Ctrl-C, which counts from when it's first noticed. The queue also says when a wrapper has ended.
-type CtrlC { signals: read SignalQueue, is_pressed: Bool = false }
+// Ctrl-C, a plain `kill` and a closed terminal.
+const stop_signals: List<SignalKind> = [:int, :term, :hup]
 
-// Waits this long at most for a signal, and returns true if Ctrl-C has been pressed by now.
-fn CtrlC.check(edit self, wait: Duration) -> Bool {
+// A signal to stop, which counts from when it's first noticed. The queue also says when a wrapper
+// has ended.
+type Stop { signals: read SignalQueue, received: SignalKind? = none }
+
+// Waits this long at most for a signal, and returns one that has asked us to stop by now.
+fn Stop.check(edit self, wait: Duration) -> SignalKind? {
   var next = @signals.next(wait)
   while next is some(signal) {
-    if signal is :int { @is_pressed = true }
+    if signal is not :chld { @received = signal }
     next = @signals.next(0s)
   }
 
-  @is_pressed
+  @received
 }
 
 // If we adopt orphans, as a container's first process does, each piece's lookout becomes our child.
@@ -61,7 +65,7 @@ fn collect_orphans() {
 }
 
 // Runs one piece to its end, and returns its exit status as a shell would.
-fn send(folder: Path, words: Words, piece: Piece, edit ctrl_c: CtrlC) -> u8 {
+fn send(folder: Path, words: Words, piece: Piece, edit stop: Stop) -> u8 {
   // The piece has one wrapper, which is written its bytes, and it only succeeds if that does.
   claim start_wrapper.calls.size <= 1 and Net.write.calls.size <= 1
   claim before start_wrapper(printer, command, sent) {
@@ -78,10 +82,10 @@ fn send(folder: Path, words: Words, piece: Piece, edit ctrl_c: CtrlC) -> u8 {
   // If the wrapper ends before it has read this, its status says why.
   _ = Net.write(pipe, piece.bytes)
 
-  // Ctrl-C may have missed the wrapper, so we call it off. A command that has started decides for
-  // itself, and we wait to learn whether it sent the piece.
+  // A signal to stop may have missed the wrapper, so we call it off. A command that has started
+  // decides for itself, and we wait to learn whether it sent the piece.
   while not Exec.has_ended(wrapper) {
-    if ctrl_c.check(forever) {
+    if stop.check(forever) is not none {
       Net.close(pipe)
       break
     }
@@ -110,7 +114,7 @@ spec fn is_next(batch: Batch, index: Size) -> Bool {
     or (last send(_, _, piece, _) returned 0 and piece.after == index)
 }
 
-fn send_pieces(folder: Path, words: Words, batch: Batch, edit ctrl_c: CtrlC) -> u8 {
+fn send_pieces(folder: Path, words: Words, batch: Batch, edit stop: Stop) -> u8 {
   // Each piece starts where the one before ended, and only once that has succeeded.
   claim before send(printer, command, piece, _) {
     printer == folder
@@ -133,9 +137,9 @@ fn send_pieces(folder: Path, words: Words, batch: Batch, edit ctrl_c: CtrlC) -> 
   while next < batch.labels.size {
     invariant batch.first <= next <= batch.labels.size and is_next(batch, next)
 
-    if ctrl_c.check(0s) { return stop_at(batch, next, interrupted) }
+    if stop.check(0s) is some(signal) { return stop_at(batch, next, signal.exit_code()) }
     piece = batch.piece_at(next)
-    status = send(folder, words, piece, edit ctrl_c) catch e { complain(pacer_failed, "{e}") }
+    status = send(folder, words, piece, edit stop) catch e { complain(pacer_failed, "{e}") }
     if status != 0 { return stop_at(batch, next, status) }
     next = piece.after
     collect_orphans()
@@ -144,7 +148,8 @@ fn send_pieces(folder: Path, words: Words, batch: Batch, edit ctrl_c: CtrlC) -> 
   0
 }
 
-// Returns the exit code. If Ctrl-C stopped the batch, the program dies of that in place of exiting.
+// Returns the exit code. If a signal stopped the batch, the program dies of that in place of
+// exiting.
 pub fn send_batch(folder: Path, words: Words, batch: Batch) -> u8 {
   claim never uses io.lock
   claim send_pieces.calls.size <= 1
@@ -161,23 +166,27 @@ pub fn send_batch(folder: Path, words: Words, batch: Batch) -> u8 {
     }
   }
 
-  // A batch that was all sent ends with 0, whatever was pressed.
+  // A batch that was all sent ends with 0, whatever signal came.
   claim before Signals.exit_with_signal(signal) {
-    signal is :int
-      and last CtrlC.check(_, _) returned true
+    last Stop.check(_, _) returned received
+      and received == signal
       and last send_pieces(_, _, _, _) returned exit_code
       and exit_code != 0
   }
 
   // A shell has what it starts with `&` ignore Ctrl-C, which the queue would catch regardless.
-  caught: List<SignalKind> = if machine.ignores(:int) { [:chld] } else { [:chld, :int] }
+  var caught: List<SignalKind> = [:chld]
+  for signal in stop_signals {
+    if not machine.ignores(signal) { caught.push(signal) }
+  }
+
   sockets.receive_signals(caught, signals => {
-    var ctrl_c = CtrlC { signals }
-    exit_code = send_pieces(folder, words, batch, edit ctrl_c)
+    var stop = Stop { signals }
+    exit_code = send_pieces(folder, words, batch, edit stop)
 
     // A shell only leaves its loop if we die of the signal. We look once more, since the piece may
     // have died of it before we noticed.
-    if exit_code != 0 and ctrl_c.check(0s) { Signals.exit_with_signal(:int) }
+    if exit_code != 0 and stop.check(0s) is some(signal) { Signals.exit_with_signal(signal) }
     exit_code
   })
 }
