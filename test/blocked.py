@@ -4,6 +4,7 @@ import contextlib
 import fcntl
 import os
 import resource
+import signal
 import subprocess
 import time
 
@@ -169,6 +170,23 @@ def test_job_whose_save_failed_leaves_once_it_can_save():
     assert start("run", "1", "true").wait(PATIENCE) == 0
     code, message = outcome(job)
     assert code == 125 and b"line.json" in message
+
+
+def test_stopped_batch_names_its_label_however_late_that_is_read():
+    def heed_signals():
+        for stop in stops:
+            signal.signal(stop, signal.SIG_DFL)
+
+    stops = [signal.SIGINT, signal.SIGTERM, signal.SIGHUP]
+    hold_printer()
+    feeds = [start_blocked("feed", "true", data=b"^XA^XZ", preexec_fn=heed_signals) for _ in stops]
+    wait_for_line_of(4)
+    for feed, stop in zip(feeds, stops):
+        feed.send_signal(stop)
+    wait_for_line_of(1)
+    time.sleep(6.5)  # Stet gives up on a log line 5s after a signal to stop.
+    message = b"label-pacer: stopped at label 1 of 1, so check the printer and go on with --from 1\n"
+    assert [outcome(feed) for feed in feeds] == [(-stop, message) for stop in stops]
 
 
 def test_setup_that_replaces_a_damaged_file_frees_the_lock():
