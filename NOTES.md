@@ -42,6 +42,6 @@ None.
 - A second `^XA` inside a label starts nothing, and `^XZ` or `^PQ` outside one counts for nothing.
 - A piece reaches its command as a private file with no name, on the disk of the printer's folder, so that it's whole even if `feed` is killed. If there's no room for it, the batch stops with 125. A piece that's killed just as it makes that file can leave an empty `tmp-…` in the folder, which is safe to remove.
 - Whatever stops a batch once it has begun, such as a damaged line.json or a command that has gone missing, gives `run`'s exit code for that, and the line that says where to go on. `feed` can't tell whether the command left its own last line unfinished.
-- After SIGINT, SIGTERM or SIGHUP, a waiting piece leaves the line, and `feed` waits for a running one to end. If that fails, `feed` names its first label, and if it succeeds, the next. Sending the signal again doesn't cut that wait short. One that's sent to a piece alone is an ordinary kill. While `feed` is still reading or checking its input, any of the three just ends it, with nothing sent.
+- After SIGINT, SIGTERM or SIGHUP, a waiting piece leaves the line, and `feed` waits for a running one to end. If that fails, `feed` names its first label, and if it succeeds, the next. Sending the signal again doesn't cut that wait short, or the wait for a blocked standard error. One that's sent to a piece alone is an ordinary kill. While `feed` is still reading or checking its input, any of the three just ends it, with nothing sent.
 - A piece counts as running from its last look at `feed`, an instant before its command starts. One that's called off between paying and then doesn't get its labels back.
 - If the caller of `feed` ignores SIGPIPE, as systemd has a service do, each piece is started through /bin/sh so that its command does too. That shell may add variables such as PWD, and drop those whose names it doesn't allow.

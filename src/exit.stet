@@ -19,6 +19,15 @@ fn line_of(message: Str) -> LogLine { "label-pacer: {system.unquoted_line(messag
 // This blocks the whole program for as long as standard error is full.
 pub fn complain(exit_code: u8, message: Str) -> u8 { io.report(exit_code, line_of(message)) }
 
+// Like `complain`, for a program that catches signals to stop. After one of those, `complain` would
+// drop a message that stayed blocked for 5s.
+pub fn insist(exit_code: u8, message: Str) -> u8 {
+  claim result == exit_code
+
+  io.print_error("{line_of(message)}")
+  exit_code
+}
+
 // This only blocks its own task. Each call keeps a descriptor, since closing that would close
 // standard error.
 pub fn say_until_canceled(message: Str) {

@@ -6,7 +6,7 @@ import net { Net }
 import sockets { SignalQueue, Signals }
 import unix { Process, SignalKind }
 import ./batch { Batch, Piece }
-import ./exit { complain, pacer_failed }
+import ./exit { insist, pacer_failed }
 import ./launch { Words }
 import ./machine
 
@@ -76,7 +76,7 @@ fn send(folder: Path, words: Words, piece: Piece, edit stop: Stop) -> u8 {
   claim if succeeds and result == 0 { last exec.wait_for_end(_) returned :exited(0) }
 
   :started(wrapper) = start_wrapper(folder, words, piece)
-    else return complain(pacer_failed, "the next piece couldn't be started")
+    else return insist(pacer_failed, "the next piece couldn't be started")
   pipe = Exec.stream(wrapper, :input) else panic("it was started with a pipe")
 
   // If the wrapper ends before it has read this, its status says why.
@@ -94,14 +94,14 @@ fn send(folder: Path, words: Words, piece: Piece, edit stop: Stop) -> u8 {
   match exec.wait_for_end(wrapper) {
     :exited(code) => u8(code)
     :killed(signal) => 128 + u8(signal)
-    :gone | :timed_out => complain(pacer_failed, "the piece wasn't seen to end")
+    :gone | :timed_out => insist(pacer_failed, "the piece wasn't seen to end")
   }
 }
 
 // Reports a batch that has stopped before the label with this index.
 fn stop_at(batch: Batch, index: Size, exit_code: u8) -> u8 {
   number = index + 1
-  complain(
+  insist(
     exit_code,
     "stopped at label {number} of {batch.labels.size}, "
       + "so check the printer and go on with --from {number}",
@@ -139,7 +139,7 @@ fn send_pieces(folder: Path, words: Words, batch: Batch, edit stop: Stop) -> u8 
 
     if stop.check(0s) is some(signal) { return stop_at(batch, next, signal.exit_code()) }
     piece = batch.piece_at(next)
-    status = send(folder, words, piece, edit stop) catch e { complain(pacer_failed, "{e}") }
+    status = send(folder, words, piece, edit stop) catch e { insist(pacer_failed, "{e}") }
     if status != 0 { return stop_at(batch, next, status) }
     next = piece.after
     collect_orphans()

@@ -68,6 +68,9 @@ claim before Log.line(_) {
   after Line.ask(_, _, _, _, _) returned _ { has_seen_no_place() }
 }
 
+// Only `feed`, which never has a place itself, blocks on a message in the other way.
+claim never uses io.print_error except [feed.send_batch]
+
 spec fn has_seen_no_place() -> Bool {
   store.load failed store.Unusable(_)
     or (last store.load(_) returned line
