@@ -6,6 +6,7 @@ import random
 import re
 import signal
 import subprocess
+import time
 
 PROGRAM = os.environ["PROGRAM"]
 PATIENCE = 120  # seconds
@@ -75,7 +76,7 @@ def test_copies_count_past_blanks():
 def test_copies_are_paced():
     set_up(4, interval_us=100_000)
     code, output, _ = feed(b"^XA^PQ2^XZ" * 6, "sh", "-c", "cat > /dev/null; date +%s%N")
-    times = [int(time) for time in output.split()]
+    times = [int(word) for word in output.split()]
     assert code == 0 and len(times) == 6 and times[-1] - times[0] >= 800_000_000
 
 
@@ -120,6 +121,22 @@ def test_sighup_stops_a_batch_unless_it_is_ignored():
 
     result = feed(THREE, "sh", "-c", "kill -HUP $PPID $$; cat; echo", **ignoring)
     assert result == (0, b"^XAa^XZ\n^XAb^XZ\n^XAc^XZ\n", b"")
+
+
+def test_signal_just_after_the_last_piece_changes_nothing():
+    set_up(1)
+    label = b"^XA" + bytes(32 << 20) + b"^XZ"  # Freeing this takes a while.
+    for pause_us in range(0, 3000, 100):
+        pipes = {"stdin": subprocess.PIPE, "stdout": subprocess.PIPE}
+        process = subprocess.Popen([PROGRAM, "feed", "sh", "-c", "echo $$"], **pipes)
+        process.stdin.write(label)
+        process.stdin.close()
+        piece = int(process.stdout.readline())
+        while os.path.exists(f"/proc/{piece}"):
+            pass
+        time.sleep(pause_us / 1e6)
+        process.terminate()
+        assert process.wait(PATIENCE) == 0
 
 
 def test_only_the_exit_status_counts():
