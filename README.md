@@ -122,7 +122,7 @@ Only tested, with the built program:
 - Passing on arguments, input, variables, signal settings and exit status.
 - That a job that gives up leaves its input unread, and that a crowd of them holds nobody up.
 - That a blocked message holds nobody up, and comes once it's read, unless the job couldn't get the lock. That covers a refusal, giving up, a command that can't start, a failed save, `setup` and a batch that a signal has stopped.
-- For `feed`: the largest input, several batches among reprints, Ctrl-Z, that Ctrl-C ends a shell loop, a closed terminal, ignored signals, and that killing it stops a waiting piece and spares a running one.
+- For `feed`: the largest input, several batches among reprints, Ctrl-Z, that Ctrl-C ends a shell loop, a closed terminal, ignored signals, a signal just after the last piece, and that killing it stops a waiting piece and spares a running one.
 
 Checked at run time: the ranges of the numbers on the command line and in line.json, and any arithmetic or index that the compiler couldn't prove safe.
 

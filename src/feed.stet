@@ -4,6 +4,7 @@ import exec { DetachedResult, Exec }
 import io
 import net { Net }
 import sockets { SignalQueue, Signals }
+import tasks
 import unix { Process, SignalKind }
 import ./batch { Batch, Piece }
 import ./exit { insist, pacer_failed }
@@ -148,13 +149,13 @@ fn send_pieces(folder: Path, words: Words, batch: Batch, edit stop: Stop) -> u8 
   0
 }
 
-// Returns the exit code. If a signal stopped the batch, the program dies of that in place of
-// exiting.
+// Ends the program, with the batch's exit code. If a signal stopped the batch, the program dies of
+// that in place of exiting.
 pub fn send_batch(folder: Path, words: Words, batch: Batch) -> u8 {
   claim never uses io.lock
   claim send_pieces.calls.size <= 1
-  claim if succeeds {
-    last send_pieces(folder, words, batch, _) returned exit_code and exit_code == result
+  claim before tasks.Exit.quit(code) {
+    last send_pieces(folder, words, batch, _) returned exit_code and exit_code == code
   }
 
   // Each signal that asks us to stop is caught, unless the caller ignores it. Ctrl-\ never is.
@@ -187,6 +188,8 @@ pub fn send_batch(folder: Path, words: Words, batch: Batch) -> u8 {
     // A shell only leaves its loop if we die of the signal. We look once more, since the piece may
     // have died of it before we noticed.
     if exit_code != 0 and stop.check(0s) is some(signal) { Signals.exit_with_signal(signal) }
-    exit_code
+
+    // If we returned, a signal could end us without a word once the queue had closed.
+    tasks.quit(exit_code)
   })
 }
