@@ -24,7 +24,7 @@ None.
 - If somebody else holds the lock, the last look of `run --wait` tries for it for 700ms. The job then gives up, though the printer may be free, or is refused if line.json calls for that.
 - The time of `--wait` runs on while the job or the machine is suspended. A job that's resumed too late takes its last look then, and may go.
 - Giving up can take over a second if the disk stalls in the job's own save.
-- A blocked standard error puts off a wrapper's message and its exit, but the job gives up its place or the printer meanwhile, whatever it failed for. One whose save fails does so once it can save. One that can't get the lock to leave drops the message, and exits with its usual code.
+- A blocked standard error puts off a wrapper's message and its exit, but the job gives up its place or the printer meanwhile, whatever it failed for. One whose save fails does so once it can save. One that can't get the lock to leave drops the message, and exits with its usual code. One that has run out of descriptors keeps its place until its message is read.
 - A running command has no time limit, since cutting a print short is worse than a wait. A job that hangs stops the line until it's killed. That includes one that waits for a wrapper behind it, as in `label-pacer run 1 a | label-pacer run 1 b` or `b < <(label-pacer run 1 a)`, or for a nested wrapper that has lost both its parent and its variables.
 - A job may wait for a second printer. If a job on A wraps one on B while another on B wraps one on A, both lines stand still until one is killed.
 - Labels aren't given back if the command fails or is killed, since some may have printed. A command that's missing or isn't executable is refused before it joins the line.

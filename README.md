@@ -88,11 +88,11 @@ Proved of the decision that's made each time a job asks to go (src/line.stet and
 Proved of the program around it (src/store.stet, src/machine.stet, src/turn.stet, src/lookout.stet, src/ctrl_z.stet and src/main.stet):
 - No command is started until its job has been let go, and line.json has been saved with it as the running one.
 - `run` only gives up under `--wait`, and only once that time has passed. Such a job was never let go, and its command was never started. If it can't get the lock, it gives up without asking.
-- Once a job has asked to go, it only logs a message, which may block, after it has read the line and found itself neither waiting nor running, or found the file missing or damaged. Otherwise it writes the message in a task of its own, and that this holds nobody up is only tested.
+- Once a job has asked to go, it logs nothing until it has found itself neither waiting nor running, or the file missing or damaged. Until then it writes any message in a way that can be called off, and that this holds nobody up is only tested.
 - Each decision uses the saved line, the job's own time limit, a look in /proc for every job in that line, and the time since the boot, which is read last. A job only counts as dead if that look reports it as missing, ended or replaced by another process.
 - A job saves just the line that the decision left, and gets no answer until any change is saved. A saved line reads back the same.
 - `setup` saves the line that it found, with the limit set on it. It only starts a new line, with an empty bucket, if the file is missing or damaged.
-- A lookout only records the end of a process that it found gone, with a time that it read afterward. It saves the line with just that end added. A job that fails only records its own end, and starts no command after that.
+- A lookout only records the end of a process that it found gone, with a time that it read afterward. It saves the line with just that end added. A job that has recorded its own end, to leave the line, never starts its command.
 - Only a job, `setup` and a lookout save the file. Each holds an exclusive lock from before it reads until after it saves, and catches Ctrl-Z meanwhile.
 
 Proved of feeding (src/zpl.stet, src/batch.stet, src/feed.stet and src/main.stet):
