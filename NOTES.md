@@ -36,6 +36,8 @@ None.
 - A command gets the variable `LABEL_PACER_JOB`, which lists its job and those that it's inside. Variables that begin with `STET_` and ambient capabilities (as from systemd's `AmbientCapabilities=`) aren't passed on. If the caller ignores SIGXFSZ or SIGCHLD, the command doesn't, and a standard stream that the caller closed is open again.
 - A wrapper inside a running job on the same printer is refused, where it would wait for itself, even with jobs on other printers in between. It's inside if its `LABEL_PACER_JOB` lists that job, or if it descends from that job's command. What a script started before it became the wrapper, by `exec`, isn't inside. So that the two can be told apart, a command starts up to 10ms late.
 - If line.json is missing or damaged, jobs are refused until `setup` is run again. That replaces the file even though a command may be running. The new line doesn't know of that command, so it leaves no room for its labels, and the next job may overlap it.
+- Replacing the printer's folder forgets the running command in the same way.
+- Putting back an older line.json hands out its labels again.
 - A process that /proc hides counts as dead. Jobs are still let go at the pace then, but the order doesn't hold, commands may overlap, and a hidden command's labels stop counting before it has ended.
 - `status` shows a job's program and not its arguments, which may hold a customer's address. AGE is the time since it joined the line.
 - `feed` refuses a missing command, a folder that isn't set up and a call from inside the running job before it reads its input. The rest is judged by the burst as it is once the input has ended, which also fixes the size of the pieces.

@@ -24,12 +24,12 @@ which shows the bucket and the line:
     running  4310       2   1s  sleep
     1        4312      10   1s  true
 
-- When its turn comes, the wrapper becomes the command, which so has your input, output, signals and exit status. The wrapper's own codes are 124 if it gives up waiting, 125 if it refuses or fails, 126 if the command can't be run, and 127 if it isn't found.
+- When its turn comes, the wrapper becomes the command, which so has your input, output, signals and exit status. The wrapper's own codes are 124 if it gives up waiting, 125 if it refuses or fails, 126 if the command can't be run, and 127 if it isn't found. At the limit on processes, a wrapper can also exit with 102, having sent nothing.
 - **A batch that's larger than the burst is refused,** so use `feed`, or split it.
 - **A command's labels count until it has ended,** since it may send them at any moment. A job pays when it goes. While its command runs or is suspended, the bucket fills no higher than the burst less its labels, or not at all if a lowered burst leaves no room. It fills to the burst again from the command's end, even if that failed or was killed.
 - **So a command that stays running while the printer prints costs time.** At the limit above, one that sends 10 labels and waits 5s for them to come out leaves the bucket empty, and the next 10 wait another 5s. That's half the printer's speed. To keep full speed, use batches of up to half the burst, or a command that ends as soon as it has sent.
 - **Wrap only the command that prints.** Two wrappers for one printer in a pipeline can wait for each other until one is killed.
-- To cancel a job, or to end one that has hung, kill the PID that `status` shows.
+- To cancel a job, or to end one that has hung, kill the PID that `status` shows. If its command is a pipeline, as in `sh -c 'a | b'`, that leaves the rest of the pipeline printing.
 - Each printer has a folder: `--dir`, or else `$LABEL_PACER_DIR`, or else /var/lib/label-pacer. For several users, give it to a group that they share, with mode 2775, and run `setup` under `umask 002`.
 - The callers have to be on one machine, and see each other in /proc, so not in separate containers or under `hidepid`.
 
@@ -61,6 +61,8 @@ If a piece fails, is killed or no longer fits the burst, or `feed` gets SIGINT (
     label-pacer: stopped at label 41 of 120, so check the printer and go on with --from 41
 
 It then exits with the piece's status, or 128 plus the signal, or 125 for the burst.
+
+The piece at which a batch stopped may have been sent in full. `--from` leaves out all that came before its label, such as a logo that later labels use.
 
 At one of those three signals, `feed` waits for a running piece, without passing the signal on. It then dies of the signal, or of any one if it got several, whatever the piece's status, and even if its terminal has gone. So Ctrl-C also ends a shell loop around it. A batch that was all sent exits with 0 even then, so that loop goes on. A signal that the caller ignores, as under `nohup`, does nothing.
 
