@@ -1,5 +1,5 @@
 #!/usr/bin/env python3
-"""Runs crowds of the built wrapper, $PROGRAM, against the real kernel, and kills some of them."""
+"""Runs crowds of the built wrapper against the real kernel, and kills some of them."""
 import contextlib
 import ctypes
 import fcntl
@@ -13,89 +13,39 @@ import subprocess
 import termios
 import time
 
-PROGRAM = os.environ["PROGRAM"]
-PATIENCE = 120  # seconds, after which the line counts as blocked
-STOP_SIGNALS = [signal.SIGINT, signal.SIGTERM, signal.SIGHUP]
-started = []
-
-
-def set_up(folder, interval, burst):
-    os.environ["LABEL_PACER_DIR"] = os.path.abspath(folder)
-    subprocess.run([PROGRAM, "setup", "--interval", interval, "--burst", str(burst)], check=True)
-
-
-def start(labels, *command, **options):
-    started.append(subprocess.Popen([PROGRAM, "run", str(labels), *command], **options))
-    return started[-1]
-
-
-def status():
-    return subprocess.run([PROGRAM, "status"], check=True, capture_output=True, text=True).stdout
-
-
-def pids_in_line():
-    return [int(row.split()[1]) for row in status().splitlines()[2:]]
-
-
-def wait_until(condition):
-    deadline = time.monotonic() + PATIENCE
-    while not condition():
-        assert time.monotonic() < deadline
-        time.sleep(0.005)
+from bench import (
+    PATIENCE, PIPES, PROGRAM, STOP_SIGNALS, as_foreground_job, as_shell_job, hold_printer,
+    line_file, lock, outcome, pids_in_line, run_tests, set_limit, set_up, start, start_feed,
+    start_job, started, status, stopped_at, uptime_us, wait_for_line_of, wait_until,
+)
 
 
 def queue(labels, *command, **options):
     """Starts a wrapper, and waits until it's in line."""
-    process = start(labels, *command, **options)
+    process = start_job(labels, *command, **options)
     wait_until(lambda: process.pid in pids_in_line())
     return process
 
 
 @contextlib.contextmanager
-def lock(folder):
-    """Holds the wrappers' lock."""
-    descriptor = os.open(folder, os.O_RDONLY)
-
-    def can_lock():
-        try:
-            fcntl.flock(descriptor, fcntl.LOCK_EX | fcntl.LOCK_NB)
-        except BlockingIOError:
-            return False
-        return True
-
-    wait_until(can_lock)
-    yield
-    os.close(descriptor)
-
-
-def hold_printer():
-    """Starts a job that runs until its input is closed."""
-    return queue(1, "cat", stdin=subprocess.PIPE)
-
-
-@contextlib.contextmanager
-def editing_line(folder):
+def editing_line():
     """Gives the saved line as JSON, and writes it back."""
-    with open(f"{folder}/line.json") as file:
+    with open(line_file()) as file:
         line = json.load(file)
     yield line
-    with open(f"{folder}/line.json", "w") as file:
+    with open(line_file(), "w") as file:
         json.dump(line, file)
-
-
-def uptime_us():
-    return time.clock_gettime_ns(time.CLOCK_BOOTTIME) // 1000
 
 
 def test_pace_holds_through_kills():
     interval_ns, burst = 10_000_000, 8
-    set_up("pace", "10ms", burst)
+    set_up("10ms", burst)
     time.sleep(0.2)
     rng = random.Random(1)
     survivors = []
     for _ in range(200):
         labels = rng.randint(1, burst)
-        process = start(labels, "sh", "-c", f"echo {labels} $(date +%s%N) >> printed")
+        process = start_job(labels, "sh", "-c", f"echo {labels} $(date +%s%N) >> printed")
         if rng.random() < 0.3:
             time.sleep(rng.random() * 0.006)  # About when it takes the lock and saves.
             process.kill()  # It's left as a zombie.
@@ -115,7 +65,7 @@ def test_pace_holds_through_kills():
 
 
 def test_jobs_run_alone_and_in_order():
-    set_up("order", "1ms", 50)
+    set_up("1ms", 50)
     holder = hold_printer()
     jobs = [
         queue(50 if n % 3 == 0 else 1, "sh", "-c", f"echo {n} >> ran; sleep 0.06; echo {n} >> ran")
@@ -128,50 +78,43 @@ def test_jobs_run_alone_and_in_order():
 
 
 def test_reused_number_does_not_block():
-    set_up("reused", "1ms", 5)
-    holder = start_printing(1)
+    set_up("1ms", 5)
+    holder = hold_printer()
     os.kill(the_lookout(holder), signal.SIGKILL)  # It would take the job off the line.
     holder.kill()
     holder.wait()
-    with editing_line("reused") as line:
+    with editing_line() as line:
         job = line["running"]
         job["process"] = {"pid": 1, "started": job["process"]["started"] + 100}
-    assert start(1, "true").wait(PATIENCE) == 0
+    assert start_job(1, "true").wait(PATIENCE) == 0
 
 
 def test_restart_is_noticed():
     before = uptime_us()
-    set_up("restart", "1ms", 5)
-    with editing_line("restart") as line, open("/proc/sys/kernel/random/boot_id") as boot_id:
+    set_up("1ms", 5)
+    with editing_line() as line, open("/proc/sys/kernel/random/boot_id") as boot_id:
         assert line["boot"] == boot_id.read().strip()
         assert before <= line["bucket"]["empty_at"] <= uptime_us()
 
     # The holder stands for a process of this boot with the number and start time of an old job.
     holder = hold_printer()
-    wait_until(lambda: "running" in status())
-    with editing_line("restart") as line:
+    with editing_line() as line:
         line["boot"] = "00000000-0000-4000-8000-000000000000"
-    assert start(1, "true").wait(PATIENCE) == 0
+    assert start_job(1, "true").wait(PATIENCE) == 0
     assert holder.poll() is None
 
 
 def test_suspended_waiter_is_passed_over():
-    set_up("suspended", "1ms", 5)
+    set_up("1ms", 5)
     holder = hold_printer()
     sleeper, other = queue(1, "true"), queue(1, "true")
-    with lock("suspended"):  # Unlike Ctrl-Z, SIGSTOP can catch it holding the lock.
+    with lock():  # Unlike Ctrl-Z, SIGSTOP can catch it holding the lock.
         sleeper.send_signal(signal.SIGSTOP)
         wait_until(lambda: "true (suspended)" in status())
     holder.stdin.close()
     assert other.wait(PATIENCE) == 0
     sleeper.send_signal(signal.SIGCONT)
     assert sleeper.wait(PATIENCE) == 0
-
-
-def as_shell_job():
-    """Lets a new process be suspended by Ctrl-Z, as an interactive shell does."""
-    os.setpgrp()
-    signal.signal(signal.SIGTSTP, signal.SIG_DFL)
 
 
 def is_suspended(process):
@@ -181,19 +124,18 @@ def is_suspended(process):
 
 def test_ctrl_z_leaves_the_lock_free():
     waiters = []
-    for attempt in range(30):
+    for _ in range(30):
         for waiter in waiters:
             waiter.kill()
-        set_up(f"ctrl_z{attempt}", "1h", 5)
-        waiters = [start(1, "true", preexec_fn=as_shell_job) for _ in range(20)]
+        set_up("1h", 5)
+        waiters = [start_job(1, "true", preexec_fn=as_shell_job) for _ in range(20)]
         for waiter in reversed(waiters):  # The last are still joining the line.
             waiter.send_signal(signal.SIGTSTP)
         wait_until(lambda: all(map(is_suspended, waiters)))
 
         # Others can set the limit and print meanwhile.
-        setup = [PROGRAM, "setup", "--interval", "1ms", "--burst", "5"]
-        subprocess.run(setup, check=True, timeout=PATIENCE)
-        assert start(1, "true").wait(PATIENCE) == 0
+        set_limit("1ms", 5)
+        assert start_job(1, "true").wait(PATIENCE) == 0
 
     # They carry on when they're resumed.
     for waiter in waiters:
@@ -202,11 +144,10 @@ def test_ctrl_z_leaves_the_lock_free():
 
 
 def test_setup_and_jobs_wait_for_the_lock():
-    set_up("locked", "1ms", 5)
-    with lock("locked"):
-        setup = subprocess.Popen([PROGRAM, "setup", "--interval", "1ms", "--burst", "9"])
-        started.append(setup)
-        job = start(1, "true")
+    set_up("1ms", 5)
+    with lock():
+        setup = start("setup", "--interval", "1ms", "--burst", "9")
+        job = start_job(1, "true")
         time.sleep(0.5)
         assert [setup.poll(), job.poll()] == [None, None]
         assert status().endswith("of 5 labels available, and one more every 1ms\nnobody is in line\n")
@@ -214,18 +155,10 @@ def test_setup_and_jobs_wait_for_the_lock():
 
 
 def test_sleepers_leave_the_lock_free():
-    set_up("asleep", "1h", 5)
+    set_up("1h", 5)
     waiters = [queue(1, "true"), queue(1, "true")]
-    with lock("asleep"):
+    with lock():
         assert [waiter.poll() for waiter in waiters] == [None, None]
-
-
-def start_printing(labels, script="echo; cat", **options):
-    """Starts a job, and waits for its command to print a line. It runs until its input is closed."""
-    pipes = {"stdin": subprocess.PIPE, "stdout": subprocess.PIPE}
-    process = start(labels, "sh", "-c", script, **pipes, **options)
-    assert process.stdout.readline() == b"\n"
-    return process
 
 
 def lookouts(process):
@@ -244,13 +177,13 @@ def the_lookout(process):
     return lookout
 
 
-def empty_at(folder):
-    with open(f"{folder}/line.json") as file:
+def empty_at():
+    with open(line_file()) as file:
         return json.load(file)["bucket"]["empty_at"]
 
 
 def test_end_is_seen_however_it_comes():
-    set_up("ends", "1ms", 5)
+    set_up("1ms", 5)
     endings = [
         lambda job: job.stdin.close(),
         lambda job: job.kill(),  # It's left as a zombie.
@@ -258,7 +191,7 @@ def test_end_is_seen_however_it_comes():
         lambda job: os.killpg(job.pid, signal.SIGHUP),
     ]
     for end in endings:
-        job = start_printing(5, "echo; cat; exit 3", preexec_fn=as_shell_job)
+        job = hold_printer(5, "echo; cat; exit 3", preexec_fn=as_shell_job)
         the_lookout(job)
         os.killpg(job.pid, signal.SIGTSTP)
         time.sleep(0.1)
@@ -268,7 +201,7 @@ def test_end_is_seen_however_it_comes():
         before = uptime_us()
         end(job)
         wait_until(lambda: not lookouts(job))
-        assert before <= empty_at("ends") <= uptime_us()
+        assert before <= empty_at() <= uptime_us()
         wait_until(lambda: status().startswith("5 of 5"))
 
 
@@ -289,34 +222,34 @@ int main(void) {
 
 def test_command_that_execs_from_another_thread_keeps_the_printer():
     subprocess.run(["cc", "-pthread", "-o", "hop", "-xc", "-"], input=HOP, text=True, check=True)
-    set_up("hops", "1ms", 10)
+    set_up("1ms", 10)
     for end in [lambda job: job.kill(), lambda job: open("done", "w").close()]:
-        job = start_printing(1, "echo; exec ./hop")
+        job = hold_printer(1, "echo; exec ./hop")
         enough = time.monotonic() + 4
         while time.monotonic() < enough:
             other = subprocess.run([PROGRAM, "run", "--wait", "0s", "1", "true"], capture_output=True)
             assert other.returncode == 124
         assert status().startswith("9 of 10")
         end(job)  # It's left as a zombie.
-        assert start(1, "true").wait(PATIENCE) == 0
+        assert start_job(1, "true").wait(PATIENCE) == 0
 
 
 def test_end_is_not_put_off_by_a_held_lock():
-    set_up("held", "1ms", 5)
-    job = start_printing(5)
+    set_up("1ms", 5)
+    job = hold_printer(5)
     the_lookout(job)
-    with lock("held"):
+    with lock():
         before = uptime_us()
-        job.communicate(timeout=PATIENCE)
+        outcome(job)
         time.sleep(2)
         released = uptime_us()
     wait_until(lambda: not lookouts(job))
-    assert before <= empty_at("held") < released
+    assert before <= empty_at() < released
 
 
 def test_unseen_end_counts_from_the_next_job():
-    set_up("unseen", "1ms", 5)
-    job = start_printing(5)
+    set_up("1ms", 5)
+    job = hold_printer(5)
     os.kill(the_lookout(job), signal.SIGKILL)
     job.kill()
     job.wait()
@@ -324,17 +257,16 @@ def test_unseen_end_counts_from_the_next_job():
     assert status() == "0 of 5 labels available, and one more every 1ms\nnobody is in line\n"
 
     before = uptime_us()
-    assert start(1, "true").wait(PATIENCE) == 0
-    assert empty_at("unseen") >= before + 1000
+    assert start_job(1, "true").wait(PATIENCE) == 0
+    assert empty_at() >= before + 1000
     wait_until(lambda: status().startswith("5 of 5"))
 
 
 def test_lookout_holds_none_of_the_callers_streams():
-    set_up("streams", "1ms", 5)
+    set_up("1ms", 5)
     reader, writer = os.pipe()
     script = f"echo; exec >&- 2>&- {writer}>&-; read _"
-    pipes = {"stdin": subprocess.PIPE, "stdout": subprocess.PIPE, "stderr": subprocess.PIPE}
-    job = start(1, "bash", "-c", script, pass_fds=[writer], **pipes)
+    job = start_job(1, "bash", "-c", script, pass_fds=[writer], **PIPES)
     os.close(writer)
 
     # Each stream ends when the command closes it, though the lookout is still there.
@@ -350,25 +282,23 @@ def adopt_orphans():
 
 
 def test_command_that_adopts_orphans_has_no_extra_child():
-    set_up("adopter", "1ms", 5)
+    set_up("1ms", 5)
     script = 'read -r children < /proc/$$/task/$$/children; echo "[$children]"'
-    pipes = {"stdout": subprocess.PIPE, "stderr": subprocess.STDOUT}
-    job = start(1, "sh", "-c", script, preexec_fn=adopt_orphans, **pipes)
-    assert job.communicate(timeout=PATIENCE)[0] == b"[]\n"
-    assert job.returncode == 0 and not lookouts(job)
+    job = start_job(1, "sh", "-c", script, preexec_fn=adopt_orphans, **PIPES)
+    assert outcome(job) == (0, b"[]\n", b"") and not lookouts(job)
 
 
 def test_lookout_finds_any_folder():
     for folder in ["relative", "-", "--dash", "a b=c", os.fsdecode(b"\xff"), "relative/../up"]:
-        set_up(folder, "1ms", 5)
+        set_up("1ms", 5, folder)
         environment = {**os.environ, "LABEL_PACER_DIR": folder}
-        assert start(5, "sh", "-c", "cd /; sleep 0.01", env=environment).wait(PATIENCE) == 0
+        assert start_job(5, "sh", "-c", "cd /; sleep 0.01", env=environment).wait(PATIENCE) == 0
         wait_until(lambda: status().startswith("5 of 5"))
 
 
 def test_wrapper_is_refused_just_if_the_running_command_started_it():
-    set_up("other", "1ms", 5)
-    set_up("nested", "1ms", 5)
+    set_up("1ms", 5, folder="other")
+    set_up("1ms", 5, folder="nested")
     os.mkfifo("begun")
     with open("helper", "w") as helper:
         helper.write('read _ < begun; $1 "$PROGRAM" --dir nested run 1 true; echo $? > code')
@@ -406,23 +336,9 @@ def test_wrapper_is_refused_just_if_the_running_command_started_it():
             assert int(open("code").read()) == expected, (starting, chain, stage)
 
 
-def start_feed(data, *arguments, **options):
-    pipes = {"stdin": subprocess.PIPE, "stdout": subprocess.PIPE, "stderr": subprocess.PIPE}
-    process = subprocess.Popen([PROGRAM, "feed", *arguments], **{**pipes, **options})
-    started.append(process)
-    process.stdin.write(data)
-    process.stdin.close()
-    return process
-
-
-def outcome(feed):
-    """Its exit code, and all that it and its commands printed."""
-    return feed.wait(PATIENCE), feed.stdout.read(), feed.stderr.read()
-
-
 def test_waiting_piece_leaves_when_feed_is_killed():
-    set_up("orphan", "1h", 5)
-    paid_until = empty_at("orphan")
+    set_up("1h", 5)
+    paid_until = empty_at()
     for ending in [signal.SIGKILL, signal.SIGQUIT]:
         feed = start_feed(b"^XA^XZ", "cat", preexec_fn=as_foreground_job)
         wait_until(pids_in_line)
@@ -431,33 +347,22 @@ def test_waiting_piece_leaves_when_feed_is_killed():
         assert (code, output) == (-ending, b"") and b"label-pacer:" not in error
         assert error == b"" or ending == signal.SIGQUIT  # At that, Stet lists what it waited for.
         wait_until(lambda: not pids_in_line())
-        assert empty_at("orphan") == paid_until
-
-
-def stopped_at(number, total):
-    advice = f"so check the printer and go on with --from {number}"
-    return f"label-pacer: stopped at label {number} of {total}, {advice}\n".encode()
-
-
-def as_foreground_job():
-    as_shell_job()
-    for number in [*STOP_SIGNALS, signal.SIGQUIT]:
-        signal.signal(number, signal.SIG_DFL)
+        assert empty_at() == paid_until
 
 
 def test_stop_signal_calls_off_a_waiting_piece():
-    set_up("called_off", "1ms", 2)
+    set_up("1ms", 2)
     holder = hold_printer()
     for stop, send in itertools.product(STOP_SIGNALS, [os.killpg, os.kill]):
         feed = start_feed(b"^XAa^XZ^XAb^XZ", "cat", preexec_fn=as_foreground_job)
-        wait_until(lambda: len(pids_in_line()) == 2)
+        wait_for_line_of(2)
         send(feed.pid, stop)
         assert outcome(feed) == (-stop, b"", stopped_at(1, 2))
         assert pids_in_line() == [holder.pid]
 
 
 def test_stop_signal_leaves_a_running_piece_to_its_command():
-    set_up("left", "1ms", 2)
+    set_up("1ms", 2)
 
     # The command dies of it, or catches it and then fails or succeeds.
     traps = [("-", 1), ("'exit 3'", 1), ("'exit 0'", 2)]
@@ -475,20 +380,20 @@ def test_feed_waits_for_its_piece_though_its_terminal_has_gone():
         fcntl.ioctl(2, termios.TIOCSCTTY, 0)
         signal.signal(signal.SIGHUP, signal.SIG_DFL)
 
-    set_up("hung_up", "1ms", 2)
+    set_up("1ms", 2)
     window, terminal = pty.openpty()
-    script = "echo; sleep 0.5; cat >> hung_up/sent"
+    script = "echo; sleep 0.5; cat >> sent"
     options = {"stderr": terminal, "preexec_fn": as_session_leader}
     feed = start_feed(b"^XAa^XZ^XAb^XZ", "sh", "-c", script, **options)
     assert feed.stdout.readline() == b"\n"
     os.close(terminal)
     os.close(window)
     assert feed.wait(PATIENCE) == -signal.SIGHUP
-    assert open("hung_up/sent").read() == "^XAa^XZ"
+    assert open("sent").read() == "^XAa^XZ"
 
 
 def test_ctrl_c_ends_a_shell_loop_around_feed():
-    set_up("loop", "1ms", 2)
+    set_up("1ms", 2)
     with open("two.zpl", "w") as file:
         file.write("^XAa^XZ^XAb^XZ")
     script = 'for n in 1 2; do "$PROGRAM" feed sh -c "cat; kill -INT 0" < two.zpl; done; echo went on'
@@ -500,7 +405,7 @@ def test_ctrl_c_ends_a_shell_loop_around_feed():
 
 
 def test_feed_only_dies_of_a_ctrl_c_that_stopped_its_batch():
-    set_up("spared", "1ms", 2)
+    set_up("1ms", 2)
     for script, expected in [
         ("trap '' INT; kill -INT 0", (0, b"", b"")),
         ("kill -INT $$", (130, b"", stopped_at(1, 1))),
@@ -515,18 +420,18 @@ def test_batch_goes_on_through_a_signal_that_its_caller_ignores():
         as_shell_job()
         signal.signal(stop, signal.SIG_IGN)
 
-    set_up("ignored", "1ms", 2)
+    set_up("1ms", 2)
     for stop in STOP_SIGNALS:
         holder = hold_printer()
         feed = start_feed(b"^XAa^XZ^XAb^XZ", "cat", preexec_fn=as_background_job)
-        wait_until(lambda: len(pids_in_line()) == 2)
+        wait_for_line_of(2)
         os.killpg(feed.pid, stop)
         holder.stdin.close()
         assert outcome(feed) == (0, b"^XAa^XZ^XAb^XZ", b"")
 
 
 def test_killed_waiting_piece_stops_its_batch():
-    set_up("cancel", "1h", 5)
+    set_up("1h", 5)
     feed = start_feed(b"^XA^XZ" * 5, "--from", "2", "cat")
     wait_until(pids_in_line)
     assert status().splitlines()[2].split()[2::2] == ["2", "cat"]
@@ -535,15 +440,15 @@ def test_killed_waiting_piece_stops_its_batch():
 
 
 def test_suspended_batch_is_passed_over():
-    set_up("paused", "1ms", 2)
+    set_up("1ms", 2)
     for is_killed in [False, True]:
         holder = hold_printer()
         feed = start_feed(b"^XAa^XZ^XAb^XZ", "cat", preexec_fn=as_shell_job)
-        wait_until(lambda: len(pids_in_line()) == 2)
+        wait_for_line_of(2)
         os.killpg(feed.pid, signal.SIGTSTP)
         wait_until(lambda: is_suspended(feed) and "cat (suspended)" in status())
         holder.stdin.close()
-        assert start(1, "true").wait(PATIENCE) == 0
+        assert start_job(1, "true").wait(PATIENCE) == 0
         if is_killed:
             feed.kill()
             feed.wait()
@@ -554,12 +459,12 @@ def test_suspended_batch_is_passed_over():
 
 def test_batches_and_reprints_share_the_printer():
     interval_ns, burst = 20_000_000, 6
-    set_up("shared", "20ms", burst)
+    set_up("20ms", burst)
     script = 'echo "$0 $(date +%s%N) $(cat)" >> log; sleep 0.01; echo ended >> log'
     batches = {name: "".join(f"^XA{n}^PQ{n % 3 + 1}^XZ" for n in range(12)) for name in "abc"}
     feeds = [start_feed(data.encode(), "sh", "-c", script, name) for name, data in batches.items()]
     reprint = f"echo ^XA^PQ4^XZ | {{ {script}; }}"
-    reprints = [start(4, "sh", "-c", reprint, "reprint") for _ in range(5)]
+    reprints = [start_job(4, "sh", "-c", reprint, "reprint") for _ in range(5)]
     assert [process.wait(PATIENCE) for process in feeds + reprints] == [0] * 8
 
     rows = open("log").read().splitlines()
@@ -575,7 +480,7 @@ def test_batches_and_reprints_share_the_printer():
 
 
 def test_feed_that_adopts_orphans_collects_its_lookouts():
-    set_up("collector", "1ms", 2)
+    set_up("1ms", 2)
     script = "cat /proc/$PPID/task/*/children | wc -w"
     feed = start_feed(b"^XA^XZ" * 60, "sh", "-c", script, preexec_fn=adopt_orphans)
     code, output, _ = outcome(feed)
@@ -584,12 +489,4 @@ def test_feed_that_adopts_orphans_collects_its_lookouts():
     assert code == 0 and min(map(int, output.split()[30:])) < 15
 
 
-for name, test in list(globals().items()):
-    if name.startswith("test_"):
-        try:
-            test()
-        finally:
-            while started:
-                leftover = started.pop()
-                leftover.kill()
-                leftover.wait()
+run_tests(globals())

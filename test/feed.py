@@ -1,53 +1,38 @@
 #!/usr/bin/env python3
-"""Feeds batches through the built wrapper, $PROGRAM."""
-import json
+"""Tests what `feed` sends, and what it refuses."""
 import os
 import random
 import re
 import signal
-import subprocess
 import time
 
-PROGRAM = os.environ["PROGRAM"]
-PATIENCE = 120  # seconds
+from bench import (
+    PATIENCE, PIPES, as_foreground_job, outcome, run_tests, set_up_idle, start, start_feed, status,
+    stopped_at,
+)
+
 LARGEST = 256 << 20
 FIVE = b"~SD20\n" + b"".join(b"^XA^FD%c^FS^XZ\n" % letter for letter in b"abcde")
 THREE = b"^XAa^XZ^XAb^XZ^XAc^XZ"
 SHOW = ["sh", "-c", "cat; echo '|'"]
 
 
-def set_up(burst, interval_us=1000):
-    """Leaves a bucket that has been filling since the boot."""
-    bucket = {"limit": {"interval": interval_us, "burst": burst}, "empty_at": 0}
-    folder = os.environ["LABEL_PACER_DIR"] = f"bench{len(os.listdir())}"
-    os.mkdir(folder)
-    with open(f"{folder}/line.json", "w") as file:
-        json.dump({"boot": "an earlier boot", "bucket": bucket, "waiting": []}, file)
-
-
 def feed(data, *arguments, **options):
-    command = [PROGRAM, "feed", *arguments]
-    done = subprocess.run(command, input=data, capture_output=True, timeout=PATIENCE, **options)
-    return done.returncode, done.stdout, done.stderr
+    return outcome(start("feed", *arguments, **PIPES, **options), data)
 
 
 def with_signal(number, action):
     return {"preexec_fn": lambda: signal.signal(number, action)}
 
 
-def stopped_at(number, total):
-    advice = f"so check the printer and go on with --from {number}"
-    return f"label-pacer: stopped at label {number} of {total}, {advice}\n".encode()
-
-
 def test_pieces_have_half_the_burst():
-    set_up(5)
+    set_up_idle(5)
     pieces = [b"~SD20\n^XA^FDa^FS^XZ\n^XA^FDb^FS^XZ", b"\n^XA^FDc^FS^XZ\n^XA^FDd^FS^XZ"]
     assert feed(FIVE, *SHOW) == (0, b"|\n".join([*pieces, b"\n^XA^FDe^FS^XZ\n", b""]), b"")
 
 
 def test_pieces_go_by_copies():
-    set_up(6)
+    set_up_idle(6)
     pieces = [
         b"^XAa^PQ2^XZ^PQ9^XAb^PQ,4^XZ",
         b"^xac^pq6,0,1,Y^xz",
@@ -59,11 +44,11 @@ def test_pieces_go_by_copies():
 
 
 def test_copies_count_past_blanks():
-    set_up(10)
+    set_up_idle(10)
     refusal = b"label-pacer: label 2 has more copies than the burst, which is 10\n"
     assert feed(b"^XA^FDa^FS^PQ 10^XZ\n^XA^FDb^FS^PQ\r\n50^XZ\n", *SHOW) == (125, b"", refusal)
 
-    set_up(12)
+    set_up_idle(12)
     pieces = [
         b"^XAa^PQ 3^XZ",
         b"^XAb^PQ\t2 ,9^XZ^XAc^PQ ,4^XZ^XAd^PQ +6^XZ",
@@ -74,14 +59,14 @@ def test_copies_count_past_blanks():
 
 
 def test_copies_are_paced():
-    set_up(4, interval_us=100_000)
+    set_up_idle(4, interval_us=100_000)
     code, output, _ = feed(b"^XA^PQ2^XZ" * 6, "sh", "-c", "cat > /dev/null; date +%s%N")
     times = [int(word) for word in output.split()]
     assert code == 0 and len(times) == 6 and times[-1] - times[0] >= 800_000_000
 
 
 def test_failed_batch_goes_on_from_the_label_that_it_names():
-    set_up(4)
+    set_up_idle(4)
     script = 'piece=$(cat); echo "$piece|"; case $piece in *FDd*) exit 7;; esac'
     sent = b"~SD20\n^XA^FDa^FS^XZ\n^XA^FDb^FS^XZ|\n\n^XA^FDc^FS^XZ\n^XA^FDd^FS^XZ|\n"
     assert feed(FIVE, "sh", "-c", script) == (7, sent, stopped_at(3, 5))
@@ -89,7 +74,7 @@ def test_failed_batch_goes_on_from_the_label_that_it_names():
 
 
 def test_bad_labels_are_named():
-    set_up(4)
+    set_up_idle(4)
     for data, name in [
         (b"^XA^FDa^FS^XZ\n^XA^FDb^FS^XZ\n^XA^FDcut sh", b"label 3"),
         (b"^XA^FDa^FS^PQ4^XZ\n^XA^FDb^FS^PQ5^XZ\n", b"label 2"),
@@ -99,14 +84,14 @@ def test_bad_labels_are_named():
 
 
 def test_killed_command_stops_the_batch():
-    set_up(1)
+    set_up_idle(1)
     script = 'piece=$(cat); echo "$piece|"; case $piece in *c*) kill -TERM $$;; esac'
     result = feed(b"^XAa^PQ9^XZ^XAb^XZ^XAc^XZ^XAd^XZ", "--from", "2", "sh", "-c", script)
     assert result == (143, b"^XAb^XZ|\n^XAc^XZ|\n", stopped_at(3, 4))
 
 
 def test_sigterm_stops_a_batch_after_its_running_piece():
-    set_up(2)
+    set_up_idle(2)
     command = ["sh", "-c", "kill -TERM $PPID; sleep 0.3; cat; echo"]
     assert feed(THREE, *command) == (-signal.SIGTERM, b"^XAa^XZ\n", stopped_at(2, 3))
     assert feed(THREE, "--from", "3", *command) == (0, b"^XAc^XZ\n", b"")
@@ -114,7 +99,7 @@ def test_sigterm_stops_a_batch_after_its_running_piece():
 
 def test_sighup_stops_a_batch_unless_it_is_ignored():
     heeding, ignoring = (with_signal(signal.SIGHUP, it) for it in [signal.SIG_DFL, signal.SIG_IGN])
-    set_up(2)
+    set_up_idle(2)
     script = "kill -HUP $PPID; sleep 0.3; cat; echo; exit 7"
     result = feed(THREE, "--from", "2", "sh", "-c", script, **heeding)
     assert result == (-signal.SIGHUP, b"^XAb^XZ\n", stopped_at(2, 3))
@@ -124,13 +109,10 @@ def test_sighup_stops_a_batch_unless_it_is_ignored():
 
 
 def test_signal_just_after_the_last_piece_changes_nothing():
-    set_up(1)
+    set_up_idle(1)
     label = b"^XA" + bytes(32 << 20) + b"^XZ"  # Freeing this takes a while.
     for pause_us in range(0, 3000, 100):
-        pipes = {"stdin": subprocess.PIPE, "stdout": subprocess.PIPE}
-        process = subprocess.Popen([PROGRAM, "feed", "sh", "-c", "echo $$"], **pipes)
-        process.stdin.write(label)
-        process.stdin.close()
+        process = start_feed(label, "sh", "-c", "echo $$")
         piece = int(process.stdout.readline())
         while os.path.exists(f"/proc/{piece}"):
             pass
@@ -140,13 +122,13 @@ def test_signal_just_after_the_last_piece_changes_nothing():
 
 
 def test_only_the_exit_status_counts():
-    set_up(1)
+    set_up_idle(1)
     large = b"^XA" + bytes(1 << 20) + b"^XZ"
     assert feed(large * 2, "sh", "-c", "echo jam >&2") == (0, b"", b"jam\njam\n")
 
 
 def test_any_bytes_are_cut_as_a_regular_expression_cuts_them():
-    set_up(40, interval_us=1)
+    set_up_idle(40, interval_us=1)
     rng = random.Random(1)
     marks = [b"^XA", b"^xa", b"^XZ", b"^xZ", b"^PQ0", b"^pq7,", b"^PQ12 ", b"^PQ", b"^", b"^X"]
     marks += [b"^PQ 9", b"^pq\r\n1\t5", b"^PQ\f8", b" "]
@@ -165,26 +147,23 @@ def test_any_bytes_are_cut_as_a_regular_expression_cuts_them():
 
 
 def test_running_piece_is_whole_though_feed_is_killed():
-    set_up(1)
+    set_up_idle(1)
     label = b"^XA" + bytes(5 << 20) + b"^XZ"
     os.mkfifo("killed")
     for ending in [signal.SIGKILL, signal.SIGQUIT]:
-        command = [PROGRAM, "feed", "sh", "-c", "echo; read _ < killed; cat"]
-        pipes = {"stdin": subprocess.PIPE, "stdout": subprocess.PIPE, "stderr": subprocess.DEVNULL}
-        process = subprocess.Popen(command, **pipes, **with_signal(signal.SIGQUIT, signal.SIG_DFL))
-        process.stdin.write(label * 2)
-        process.stdin.close()
+        script = "echo; read _ < killed; cat"
+        process = start_feed(label * 2, "sh", "-c", script, preexec_fn=as_foreground_job)
         assert process.stdout.readline() == b"\n"
         process.send_signal(ending)
         assert process.wait(PATIENCE) == -ending
-        assert b"\nrunning " in subprocess.check_output([PROGRAM, "status"])
+        assert "\nrunning " in status()
         with open("killed", "w") as killed:
             killed.write("\n")
         assert process.stdout.read() == label
 
 
 def test_largest_input():
-    set_up(1_000_000, interval_us=1)
+    set_up_idle(1_000_000, interval_us=1)
     one_label = b"^XA" + b"^" * (LARGEST - 6) + b"^XZ"
     assert feed(one_label, "wc", "-c") == (0, b"%d\n" % LARGEST, b"")
     too_large = b"label-pacer: the input is too large, at over 256 MiB\n"
@@ -196,6 +175,4 @@ def test_largest_input():
     assert result == (0, b"3000000\n10\n", b"")
 
 
-for name, test in list(globals().items()):
-    if name.startswith("test_"):
-        test()
+run_tests(globals())
