@@ -3,6 +3,7 @@
 The helpers act on the printer that was set up last, whose folder is in $LABEL_PACER_DIR.
 """
 import contextlib
+import ctypes
 import fcntl
 import json
 import os
@@ -74,6 +75,11 @@ def set_up_idle(burst, interval_us=1000, folder=None):
         json.dump({"boot": "an earlier boot", "bucket": bucket, "waiting": []}, file)
 
 
+def empty_at():
+    with open(line_file()) as file:
+        return json.load(file)["bucket"]["empty_at"]
+
+
 @contextlib.contextmanager
 def lock():
     """Holds the wrappers' lock."""
@@ -137,6 +143,22 @@ def outcome(process, data=None):
     return process.returncode, output, error
 
 
+def lookouts(process):
+    """The live processes that are watching for this one's end."""
+    found = []
+    for pid in filter(str.isdigit, os.listdir("/proc")):
+        with contextlib.suppress(OSError), open(f"/proc/{pid}/cmdline", "rb") as words:
+            if f"\0lookout\0{process.pid}\0".encode() in words.read():
+                found.append(int(pid))
+    return found
+
+
+def the_lookout(process):
+    wait_until(lambda: lookouts(process))
+    [lookout] = lookouts(process)
+    return lookout
+
+
 def stopped_at(number, total):
     advice = f"so check the printer and go on with --from {number}"
     return f"label-pacer: stopped at label {number} of {total}, {advice}\n".encode()
@@ -153,3 +175,9 @@ def as_foreground_job():
     as_shell_job()
     for number in [*STOP_SIGNALS, signal.SIGQUIT]:
         signal.signal(number, signal.SIG_DFL)
+
+
+def adopt_orphans():
+    """Has a new process adopt its descendants' orphans, as a container's first process does."""
+    set_child_subreaper = 36
+    assert ctypes.CDLL(None).prctl(set_child_subreaper, 1, 0, 0, 0) == 0

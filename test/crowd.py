@@ -1,7 +1,6 @@
 #!/usr/bin/env python3
-"""Runs crowds of the built wrapper against the real kernel, and kills some of them."""
+"""Tests the pace, the order and the lock among many wrappers, with some killed or suspended."""
 import contextlib
-import ctypes
 import fcntl
 import itertools
 import json
@@ -14,9 +13,9 @@ import termios
 import time
 
 from bench import (
-    PATIENCE, PIPES, PROGRAM, STOP_SIGNALS, as_foreground_job, as_shell_job, hold_printer,
+    PATIENCE, PROGRAM, STOP_SIGNALS, as_foreground_job, as_shell_job, empty_at, hold_printer,
     line_file, lock, outcome, pids_in_line, run_tests, set_limit, set_up, start, start_feed,
-    start_job, started, status, stopped_at, uptime_us, wait_for_line_of, wait_until,
+    start_job, started, status, stopped_at, the_lookout, uptime_us, wait_for_line_of, wait_until,
 )
 
 
@@ -159,141 +158,6 @@ def test_sleepers_leave_the_lock_free():
     waiters = [queue(1, "true"), queue(1, "true")]
     with lock():
         assert [waiter.poll() for waiter in waiters] == [None, None]
-
-
-def lookouts(process):
-    """The live processes that are watching for this one's end."""
-    found = []
-    for pid in filter(str.isdigit, os.listdir("/proc")):
-        with contextlib.suppress(OSError), open(f"/proc/{pid}/cmdline", "rb") as words:
-            if f"\0lookout\0{process.pid}\0".encode() in words.read():
-                found.append(int(pid))
-    return found
-
-
-def the_lookout(process):
-    wait_until(lambda: lookouts(process))
-    [lookout] = lookouts(process)
-    return lookout
-
-
-def empty_at():
-    with open(line_file()) as file:
-        return json.load(file)["bucket"]["empty_at"]
-
-
-def test_end_is_seen_however_it_comes():
-    set_up("1ms", 5)
-    endings = [
-        lambda job: job.stdin.close(),
-        lambda job: job.kill(),  # It's left as a zombie.
-        lambda job: os.killpg(job.pid, signal.SIGKILL),
-        lambda job: os.killpg(job.pid, signal.SIGHUP),
-    ]
-    for end in endings:
-        job = hold_printer(5, "echo; cat; exit 3", preexec_fn=as_shell_job)
-        the_lookout(job)
-        os.killpg(job.pid, signal.SIGTSTP)
-        time.sleep(0.1)
-        assert status().startswith("0 of 5") and pids_in_line() == [job.pid]
-        os.killpg(job.pid, signal.SIGCONT)
-
-        before = uptime_us()
-        end(job)
-        wait_until(lambda: not lookouts(job))
-        assert before <= empty_at() <= uptime_us()
-        wait_until(lambda: status().startswith("5 of 5"))
-
-
-# Replaces itself from its second thread, again and again, until the file "done" is there.
-HOP = """
-#include <pthread.h>
-#include <stdlib.h>
-#include <unistd.h>
-void *hop(void *_) { execl("./hop", "hop", NULL); exit(9); }
-int main(void) {
-  pthread_t thread;
-  if (access("done", F_OK) == 0) return 0;
-  pthread_create(&thread, NULL, hop, NULL);
-  pause();
-}
-"""
-
-
-def test_command_that_execs_from_another_thread_keeps_the_printer():
-    subprocess.run(["cc", "-pthread", "-o", "hop", "-xc", "-"], input=HOP, text=True, check=True)
-    set_up("1ms", 10)
-    for end in [lambda job: job.kill(), lambda job: open("done", "w").close()]:
-        job = hold_printer(1, "echo; exec ./hop")
-        enough = time.monotonic() + 4
-        while time.monotonic() < enough:
-            other = subprocess.run([PROGRAM, "run", "--wait", "0s", "1", "true"], capture_output=True)
-            assert other.returncode == 124
-        assert status().startswith("9 of 10")
-        end(job)  # It's left as a zombie.
-        assert start_job(1, "true").wait(PATIENCE) == 0
-
-
-def test_end_is_not_put_off_by_a_held_lock():
-    set_up("1ms", 5)
-    job = hold_printer(5)
-    the_lookout(job)
-    with lock():
-        before = uptime_us()
-        outcome(job)
-        time.sleep(2)
-        released = uptime_us()
-    wait_until(lambda: not lookouts(job))
-    assert before <= empty_at() < released
-
-
-def test_unseen_end_counts_from_the_next_job():
-    set_up("1ms", 5)
-    job = hold_printer(5)
-    os.kill(the_lookout(job), signal.SIGKILL)
-    job.kill()
-    job.wait()
-    time.sleep(0.1)
-    assert status() == "0 of 5 labels available, and one more every 1ms\nnobody is in line\n"
-
-    before = uptime_us()
-    assert start_job(1, "true").wait(PATIENCE) == 0
-    assert empty_at() >= before + 1000
-    wait_until(lambda: status().startswith("5 of 5"))
-
-
-def test_lookout_holds_none_of_the_callers_streams():
-    set_up("1ms", 5)
-    reader, writer = os.pipe()
-    script = f"echo; exec >&- 2>&- {writer}>&-; read _"
-    job = start_job(1, "bash", "-c", script, pass_fds=[writer], **PIPES)
-    os.close(writer)
-
-    # Each stream ends when the command closes it, though the lookout is still there.
-    assert [job.stdout.read(), job.stderr.read(), os.read(reader, 1)] == [b"\n", b"", b""]
-    assert os.readlink(f"/proc/{the_lookout(job)}/fd/0") == "/dev/null"
-    os.close(reader)
-
-
-def adopt_orphans():
-    """Has a new process adopt its descendants' orphans, as a container's first process does."""
-    set_child_subreaper = 36
-    assert ctypes.CDLL(None).prctl(set_child_subreaper, 1, 0, 0, 0) == 0
-
-
-def test_command_that_adopts_orphans_has_no_extra_child():
-    set_up("1ms", 5)
-    script = 'read -r children < /proc/$$/task/$$/children; echo "[$children]"'
-    job = start_job(1, "sh", "-c", script, preexec_fn=adopt_orphans, **PIPES)
-    assert outcome(job) == (0, b"[]\n", b"") and not lookouts(job)
-
-
-def test_lookout_finds_any_folder():
-    for folder in ["relative", "-", "--dash", "a b=c", os.fsdecode(b"\xff"), "relative/../up"]:
-        set_up("1ms", 5, folder)
-        environment = {**os.environ, "LABEL_PACER_DIR": folder}
-        assert start_job(5, "sh", "-c", "cd /; sleep 0.01", env=environment).wait(PATIENCE) == 0
-        wait_until(lambda: status().startswith("5 of 5"))
 
 
 def test_wrapper_is_refused_just_if_the_running_command_started_it():
@@ -477,16 +341,6 @@ def test_batches_and_reprints_share_the_printer():
         for _, at, piece in jobs[first:]:
             total += sum(int(rest[0]) for rest in piece.split("^PQ")[1:])
             assert total <= burst + (int(at) - int(since)) // interval_ns
-
-
-def test_feed_that_adopts_orphans_collects_its_lookouts():
-    set_up("1ms", 2)
-    script = "cat /proc/$PPID/task/*/children | wc -w"
-    feed = start_feed(b"^XA^XZ" * 60, "sh", "-c", script, preexec_fn=adopt_orphans)
-    code, output, _ = outcome(feed)
-
-    # A few may still be waiting for the lock, but not one for each piece.
-    assert code == 0 and min(map(int, output.split()[30:])) < 15
 
 
 run_tests(globals())
