@@ -892,7 +892,7 @@ test "a batch stops if a piece can't be started or kept" with scenarios {
 }
 
 // A simulated kill doesn't wake the pipe's reader, so here it's the last look that stops the piece.
-// test/crowd.py checks that it leaves the line at once, without paying.
+// test/feed_signals.py checks that it leaves the line at once, without paying.
 test "no piece starts once feed has been killed" with scenarios {
   with_printer(() => {
     job = start_feed("lp", batch_of(5))

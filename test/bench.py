@@ -130,7 +130,7 @@ def start_feed(data, *arguments, **options):
 
 
 def hold_printer(labels=1, script="echo; cat", **options):
-    """Starts a job, and waits for its command to print a line. It runs until its input is closed."""
+    """Starts a job that runs until its input is closed, and waits for it to print a line."""
     pipes = {"stdin": subprocess.PIPE, "stdout": subprocess.PIPE}
     holder = start_job(labels, "sh", "-c", script, **pipes, **options)
     assert holder.stdout.readline() == b"\n"
@@ -141,6 +141,11 @@ def outcome(process, data=None):
     """Gives it this input, and returns its exit code and all that it and its commands printed."""
     output, error = process.communicate(data, timeout=PATIENCE)
     return process.returncode, output, error
+
+
+def is_suspended(process):
+    with open(f"/proc/{process.pid}/stat") as stat:
+        return stat.read().rpartition(")")[2].split()[0] == "T"
 
 
 def lookouts(process):
@@ -157,6 +162,11 @@ def the_lookout(process):
     wait_until(lambda: lookouts(process))
     [lookout] = lookouts(process)
     return lookout
+
+
+def run_feed(data, *arguments, **options):
+    """Runs `feed` to its end, and returns its outcome."""
+    return outcome(start("feed", *arguments, **PIPES, **options), data)
 
 
 def stopped_at(number, total):

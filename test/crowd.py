@@ -1,21 +1,18 @@
 #!/usr/bin/env python3
 """Tests the pace, the order and the lock among many wrappers, with some killed or suspended."""
 import contextlib
-import fcntl
 import itertools
 import json
 import os
-import pty
 import random
 import signal
 import subprocess
-import termios
 import time
 
 from bench import (
-    PATIENCE, PROGRAM, STOP_SIGNALS, as_foreground_job, as_shell_job, empty_at, hold_printer,
-    line_file, lock, outcome, pids_in_line, run_tests, set_limit, set_up, start, start_feed,
-    start_job, started, status, stopped_at, the_lookout, uptime_us, wait_for_line_of, wait_until,
+    PATIENCE, PROGRAM, as_shell_job, hold_printer, is_suspended, line_file, lock, pids_in_line,
+    run_tests, set_limit, set_up, start, start_job, started, status, the_lookout, uptime_us,
+    wait_until,
 )
 
 
@@ -116,11 +113,6 @@ def test_suspended_waiter_is_passed_over():
     assert sleeper.wait(PATIENCE) == 0
 
 
-def is_suspended(process):
-    with open(f"/proc/{process.pid}/stat") as stat:
-        return stat.read().rpartition(")")[2].split()[0] == "T"
-
-
 def test_ctrl_z_leaves_the_lock_free():
     waiters = []
     for _ in range(30):
@@ -198,149 +190,6 @@ def test_wrapper_is_refused_just_if_the_running_command_started_it():
             wait_until(lambda: os.path.getsize("code") > 0)
             expected = 125 if job in chain[:stage] else 0
             assert int(open("code").read()) == expected, (starting, chain, stage)
-
-
-def test_waiting_piece_leaves_when_feed_is_killed():
-    set_up("1h", 5)
-    paid_until = empty_at()
-    for ending in [signal.SIGKILL, signal.SIGQUIT]:
-        feed = start_feed(b"^XA^XZ", "cat", preexec_fn=as_foreground_job)
-        wait_until(pids_in_line)
-        feed.send_signal(ending)
-        code, output, error = outcome(feed)
-        assert (code, output) == (-ending, b"") and b"label-pacer:" not in error
-        assert error == b"" or ending == signal.SIGQUIT  # At that, Stet lists what it waited for.
-        wait_until(lambda: not pids_in_line())
-        assert empty_at() == paid_until
-
-
-def test_stop_signal_calls_off_a_waiting_piece():
-    set_up("1ms", 2)
-    holder = hold_printer()
-    for stop, send in itertools.product(STOP_SIGNALS, [os.killpg, os.kill]):
-        feed = start_feed(b"^XAa^XZ^XAb^XZ", "cat", preexec_fn=as_foreground_job)
-        wait_for_line_of(2)
-        send(feed.pid, stop)
-        assert outcome(feed) == (-stop, b"", stopped_at(1, 2))
-        assert pids_in_line() == [holder.pid]
-
-
-def test_stop_signal_leaves_a_running_piece_to_its_command():
-    set_up("1ms", 2)
-
-    # The command dies of it, or catches it and then fails or succeeds.
-    traps = [("-", 1), ("'exit 3'", 1), ("'exit 0'", 2)]
-    for stop, (trap, number) in itertools.product(STOP_SIGNALS, traps):
-        script = f"exec 2> /dev/null; trap {trap} {stop.value}; echo; while :; do sleep 0.01; done"
-        feed = start_feed(b"^XAa^XZ^XAb^XZ", "sh", "-c", script, preexec_fn=as_foreground_job)
-        assert feed.stdout.readline() == b"\n"
-        os.killpg(feed.pid, stop)
-        assert outcome(feed) == (-stop, b"", stopped_at(number, 2))
-
-
-def test_feed_waits_for_its_piece_though_its_terminal_has_gone():
-    def as_session_leader():
-        os.setsid()
-        fcntl.ioctl(2, termios.TIOCSCTTY, 0)
-        signal.signal(signal.SIGHUP, signal.SIG_DFL)
-
-    set_up("1ms", 2)
-    window, terminal = pty.openpty()
-    script = "echo; sleep 0.5; cat >> sent"
-    options = {"stderr": terminal, "preexec_fn": as_session_leader}
-    feed = start_feed(b"^XAa^XZ^XAb^XZ", "sh", "-c", script, **options)
-    assert feed.stdout.readline() == b"\n"
-    os.close(terminal)
-    os.close(window)
-    assert feed.wait(PATIENCE) == -signal.SIGHUP
-    assert open("sent").read() == "^XAa^XZ"
-
-
-def test_ctrl_c_ends_a_shell_loop_around_feed():
-    set_up("1ms", 2)
-    with open("two.zpl", "w") as file:
-        file.write("^XAa^XZ^XAb^XZ")
-    script = 'for n in 1 2; do "$PROGRAM" feed sh -c "cat; kill -INT 0" < two.zpl; done; echo went on'
-    options = {"capture_output": True, "preexec_fn": as_foreground_job, "timeout": PATIENCE}
-    for _ in range(50):  # Either the signal or the piece's end may be noticed first.
-        done = subprocess.run(["bash", "-c", script], **options)
-        assert (done.returncode, done.stdout) == (-signal.SIGINT, b"^XAa^XZ")
-        assert done.stderr == stopped_at(1, 2)
-
-
-def test_feed_only_dies_of_a_ctrl_c_that_stopped_its_batch():
-    set_up("1ms", 2)
-    for script, expected in [
-        ("trap '' INT; kill -INT 0", (0, b"", b"")),
-        ("kill -INT $$", (130, b"", stopped_at(1, 1))),
-        ("exit 130", (130, b"", stopped_at(1, 1))),
-    ]:
-        feed = start_feed(b"^XA^XZ", "sh", "-c", script, preexec_fn=as_foreground_job)
-        assert outcome(feed) == expected
-
-
-def test_batch_goes_on_through_a_signal_that_its_caller_ignores():
-    def as_background_job():
-        as_shell_job()
-        signal.signal(stop, signal.SIG_IGN)
-
-    set_up("1ms", 2)
-    for stop in STOP_SIGNALS:
-        holder = hold_printer()
-        feed = start_feed(b"^XAa^XZ^XAb^XZ", "cat", preexec_fn=as_background_job)
-        wait_for_line_of(2)
-        os.killpg(feed.pid, stop)
-        holder.stdin.close()
-        assert outcome(feed) == (0, b"^XAa^XZ^XAb^XZ", b"")
-
-
-def test_killed_waiting_piece_stops_its_batch():
-    set_up("1h", 5)
-    feed = start_feed(b"^XA^XZ" * 5, "--from", "2", "cat")
-    wait_until(pids_in_line)
-    assert status().splitlines()[2].split()[2::2] == ["2", "cat"]
-    os.kill(pids_in_line()[0], signal.SIGTERM)
-    assert outcome(feed) == (143, b"", stopped_at(2, 5))
-
-
-def test_suspended_batch_is_passed_over():
-    set_up("1ms", 2)
-    for is_killed in [False, True]:
-        holder = hold_printer()
-        feed = start_feed(b"^XAa^XZ^XAb^XZ", "cat", preexec_fn=as_shell_job)
-        wait_for_line_of(2)
-        os.killpg(feed.pid, signal.SIGTSTP)
-        wait_until(lambda: is_suspended(feed) and "cat (suspended)" in status())
-        holder.stdin.close()
-        assert start_job(1, "true").wait(PATIENCE) == 0
-        if is_killed:
-            feed.kill()
-            feed.wait()
-        with contextlib.suppress(ProcessLookupError):
-            os.killpg(feed.pid, signal.SIGCONT)
-        assert outcome(feed) == ((-9, b"", b"") if is_killed else (0, b"^XAa^XZ^XAb^XZ", b""))
-
-
-def test_batches_and_reprints_share_the_printer():
-    interval_ns, burst = 20_000_000, 6
-    set_up("20ms", burst)
-    script = 'echo "$0 $(date +%s%N) $(cat)" >> log; sleep 0.01; echo ended >> log'
-    batches = {name: "".join(f"^XA{n}^PQ{n % 3 + 1}^XZ" for n in range(12)) for name in "abc"}
-    feeds = [start_feed(data.encode(), "sh", "-c", script, name) for name, data in batches.items()]
-    reprint = f"echo ^XA^PQ4^XZ | {{ {script}; }}"
-    reprints = [start_job(4, "sh", "-c", reprint, "reprint") for _ in range(5)]
-    assert [process.wait(PATIENCE) for process in feeds + reprints] == [0] * 8
-
-    rows = open("log").read().splitlines()
-    assert rows[1::2] == ["ended"] * (len(rows) // 2)
-    jobs = [row.split() for row in rows[::2]]
-    for name, data in batches.items():
-        assert "".join(piece for sender, _, piece in jobs if sender == name) == data
-    for first, (_, since, _) in enumerate(jobs):
-        total = 0
-        for _, at, piece in jobs[first:]:
-            total += sum(int(rest[0]) for rest in piece.split("^PQ")[1:])
-            assert total <= burst + (int(at) - int(since)) // interval_ns
 
 
 run_tests(globals())
