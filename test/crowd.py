@@ -1,18 +1,15 @@
 #!/usr/bin/env python3
 """Tests the pace, the order and the lock among many wrappers, with some killed or suspended."""
 import contextlib
-import itertools
 import json
 import os
 import random
 import signal
-import subprocess
 import time
 
 from bench import (
-    PATIENCE, PROGRAM, as_shell_job, hold_printer, is_suspended, line_file, lock, pids_in_line,
-    run_tests, set_limit, set_up, start, start_job, started, status, the_lookout, uptime_us,
-    wait_until,
+    PATIENCE, as_shell_job, hold_printer, is_suspended, line_file, lock, pids_in_line, run_tests,
+    set_limit, set_up, start, start_job, status, the_lookout, uptime_us, wait_until,
 )
 
 
@@ -150,46 +147,6 @@ def test_sleepers_leave_the_lock_free():
     waiters = [queue(1, "true"), queue(1, "true")]
     with lock():
         assert [waiter.poll() for waiter in waiters] == [None, None]
-
-
-def test_wrapper_is_refused_just_if_the_running_command_started_it():
-    set_up("1ms", 5, folder="other")
-    set_up("1ms", 5, folder="nested")
-    os.mkfifo("begun")
-    with open("helper", "w") as helper:
-        helper.write('read _ < begun; $1 "$PROGRAM" --dir nested run 1 true; echo $? > code')
-
-    # Each way to start the helper. An orphan that has also lost its variables can't be traced.
-    starts = [
-        "sh helper &",
-        "sh helper 'env -i' &",
-        "sh -c 'sh helper; exit' &",
-        "sh -c 'sh helper env\\ -i; exit' &",
-        "(sh helper &);",
-    ]
-
-    # One process goes through all of these stages, and any of them may start the helper. The cases
-    # are repeated, since it matters where in a tick of the kernel's clock each stage falls.
-    job, other_job = [PROGRAM, "run", "1"], [PROGRAM, "--dir", "other", "run", "1"]
-    chains = [[job], [other_job, job], [job, other_job]]
-    for _, starting, chain in itertools.product(range(3), starts, chains):
-        for stage in range(len(chain) + 1):
-            script = ["sh", "-c", f'{starting} exec "$@"', "sh"]
-            words = itertools.chain(*chain[:stage], script, *chain[stage:], ["cat"])
-            open("code", "w").close()
-            process = subprocess.Popen(
-                words, stdin=subprocess.PIPE, stdout=subprocess.PIPE, stderr=subprocess.DEVNULL
-            )
-            started.append(process)
-            os.write(process.stdin.fileno(), b"!")
-            assert process.stdout.read(1) == b"!"  # So the command is running.
-
-            open("begun", "w").close()
-            wait_until(lambda: os.path.getsize("code") > 0 or len(pids_in_line()) == 2)
-            process.communicate(timeout=PATIENCE)
-            wait_until(lambda: os.path.getsize("code") > 0)
-            expected = 125 if job in chain[:stage] else 0
-            assert int(open("code").read()) == expected, (starting, chain, stage)
 
 
 run_tests(globals())

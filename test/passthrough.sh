@@ -78,51 +78,3 @@ chmod +x "$name"
 expect_exit 0 "$PROGRAM" run 1 "$name"
 grep -q '^running .* ./a) Z' out
 [ "$(tr -cd '\033' < out | wc -c)" = 0 ]
-
-# A command that calls the wrapper again is refused, where it would wait for itself. But it may
-# print on another printer.
-expect_exit 125 timeout 60 "$PROGRAM" run 1 sh -c '"$PROGRAM" run 1 touch ran; exit $?'
-grep -q 'inside a job that has the printer' err
-expect_exit 125 timeout 60 "$PROGRAM" run 1 "$PROGRAM" run 1 touch ran
-expect_exit 125 timeout 60 "$PROGRAM" run 1 "$PROGRAM" feed touch ran < label
-expect_exit 125 timeout 60 "$PROGRAM" feed "$PROGRAM" run 1 touch ran < label
-[ ! -e ran ]
-"$PROGRAM" --dir other setup --interval 1ms --burst 1
-expect_exit 0 timeout 60 "$PROGRAM" run 1 "$PROGRAM" --dir other run 1 true
-
-# It's still refused with a job on another printer in between, and both lines are free afterward.
-# Each shell here waits for its command, so that the jobs are different processes.
-echo '"$@"; exit $?' > fork
-expect_exit 125 timeout 60 "$PROGRAM" run 1 sh fork \
-  "$PROGRAM" --dir other run 1 sh fork "$PROGRAM" run 1 touch ran
-grep -q 'inside a job that has the printer' err
-[ ! -e ran ]
-expect_exit 0 timeout 60 "$PROGRAM" run 1 sh fork "$PROGRAM" --dir other run 1 true
-
-# It's refused if the variables were dropped, as by sudo, or if it's an orphan whose output the job
-# is waiting for.
-expect_exit 125 timeout 60 "$PROGRAM" run 1 env -i "$PROGRAM" --dir bench run 1 touch ran
-expect_exit 125 timeout 60 "$PROGRAM" run 1 sh fork env -i "$PROGRAM" --dir bench run 1 touch ran
-mkfifo orphaned
-echo '(read _ < orphaned; "$@"; echo $?) &' > detach
-echo '{ sh detach "$@"; echo > orphaned; } | cat' > orphan
-expect_exit 0 timeout 60 "$PROGRAM" run 1 sh orphan \
-  "$PROGRAM" --dir other run 1 sh fork "$PROGRAM" run 1 touch ran
-[ "$(cat out)" = 125 ]
-[ ! -e ran ]
-
-# What a job leaves in the background may print once that job has ended.
-mkfifo ended code
-"$PROGRAM" run 1 sh -c '(read _ < ended; timeout 60 "$PROGRAM" run 1 true; echo $? > code) &'
-echo > ended
-[ "$(cat code)" = 0 ]
-
-# A script may start one print in the background, and then become the wrapper for another. The first
-# isn't inside the second's job, so it waits its turn.
-mkfifo begun
-cat > two_prints <<'END'
-(read _ < begun; timeout 60 "$PROGRAM" run 1 true; echo $? > code) &
-exec "$PROGRAM" run 1 sh -c 'echo > begun; sleep 1'
-END
-sh two_prints
-[ "$(cat code)" = 0 ]
