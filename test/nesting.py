@@ -5,7 +5,7 @@ import os
 import subprocess
 
 from bench import (
-    PATIENCE, PIPES, PROGRAM, outcome, pids_in_line, run_feed, run_tests, set_up, start_job,
+    PATIENCE, PIPES, PROGRAM, outcome, pids_in_line, run_feed, run_tests, set_up, start, start_job,
     started, stopped_at, wait_until,
 )
 
@@ -39,6 +39,18 @@ def test_command_that_calls_the_wrapper_again_is_refused():
 def test_command_may_print_on_another_printer():
     set_up_two_printers()
     assert run_job(*OTHER_JOB, "echo", "sent") == (0, b"sent\n", b"")
+
+
+def test_piece_is_only_refused_where_it_would_wait_for_itself():
+    set_up_two_printers()
+    script = """
+        "$PROGRAM" run 1 "$PROGRAM" run 1 echo sent; echo $?
+        "$PROGRAM" run 1 env -i "$PROGRAM" --dir bench run 1 echo sent; echo $?
+        "$PROGRAM" --dir other run 1 echo sent; echo $?
+        "$PROGRAM" run 1 echo sent; echo $?
+    """
+    feed = start("--dir", "other", "feed", "sh", "-c", script, **PIPES)
+    assert outcome(feed, b"^XA^XZ") == (0, b"125\n125\n125\nsent\n0\n", INSIDE * 3)
 
 
 def test_job_on_another_printer_in_between_hides_nothing():
