@@ -26,9 +26,9 @@ test "the largest limit doesn't overflow" {
 }
 
 type Pause = Int where 0 <= it <= 40
-type Batch = Int where 1 <= it <= 3
+type FewLabels = Int where 1 <= it <= 3
 
-test "it matches a bucket that's filled drop by drop" (steps: List<(Pause, Batch)>) {
+test "it matches a bucket that's filled drop by drop" (steps: List<(Pause, FewLabels)>) {
   var bucket = Bucket.empty(limit, 0), now = 0, drops = 0  // Ten drops make a label.
   for (pause, batch) in steps {
     for _ in 0..pause {

@@ -157,7 +157,7 @@ fn start_and_wait(arguments: Str, time: Duration) -> HostProcess {
   process
 }
 
-// Starts a wrapper, and gives it a moment to join the line.
+// Starts a job, and gives it a head start on whatever comes next.
 fn queue(arguments: Str) -> HostProcess { start_and_wait("run {arguments}", 10ms) }
 
 // The uptime in milliseconds at which the wrapper's command started, once it has ended.
@@ -210,12 +210,12 @@ test "a job waits for the labels that a slow one may have sent as it ended" with
   })
 }
 
-type Batch = Int where 1 <= it <= 5
+type FewLabels = Int where 1 <= it <= 5
 type Seconds = Int where 0 <= it <= 7
 
 // The model is a bucket that's filled a millisecond at a time. A label is 1,000 drops.
 test "jobs that queue or come to an idle bench go when a plain bucket would let them" (
-  plan: [(Seconds, Batch, Seconds); 5],
+  plan: [(Seconds, FewLabels, Seconds); 5],
 ) with scenarios {
   var clock = uptime_ms(), drops = 0
   with_printer(() => {
@@ -322,21 +322,27 @@ test "a killed waiter doesn't hold up the line, even if its number is reused" wi
   })
 }
 
-// Puts waiters in the file that never ask for themselves.
-fn leave_waiters(count: Int) {
-  var jobs: List<Text> = []
-  for pid in 7..7 + count {
-    Proc.strangers.push(pid)
-    jobs.push(
-      `{"process":{"pid":` + "{pid}" + `,"started":900},"labels":1,"program":"lp","joined":0}`
-    )
-  }
+// A one-label job whose process is one of the strangers, and so never asks for itself.
+fn strangers_job(pid: Pid) -> Text {
+  Proc.strangers.push(pid)
+  `{"process":{"pid":` + "{pid}" + `,"started":900},"labels":1,"program":"lp","joined":0}`
+}
 
-  bucket = `{"limit":{"interval":1000,"burst":5},"empty_at":0}`
-  write_file(
-    "bench/line.json",
-    `{"boot":"boot-1","bucket":` + bucket + `,"running":null,"waiting":[` + jobs.join(",") + "]}",
-  )
+// Writes line.json, with a burst of 5. The format is spelled out, so that a change is noticed.
+fn leave_line(boot: Str, interval: Duration, empty_at: Int, running: Pid?, waiting: [Pid]) {
+  limit = `{"interval":` + "{interval.micros()}" + `,"burst":5}`
+  fields: List<Text> = [
+    `"boot":"` + boot + `"`,
+    `"bucket":{"limit":` + limit + `,"empty_at":` + "{empty_at}" + "}",
+    `"running":` + if running is some(pid) { strangers_job(pid) } else { "null" },
+    `"waiting":[` + waiting.map(pid => strangers_job(pid)).join(",") + "]",
+  ]
+
+  write_file("bench/line.json", `{` + fields.join(",") + "}")
+}
+
+fn leave_waiters(count: Int) {
+  leave_line("boot-1", 1ms, empty_at: 0, running: none, waiting: List.filled_by(count, n => 7 + n))
 }
 
 test "a job goes promptly if those ahead are suspended just as it joins" with scenarios {
@@ -441,13 +447,7 @@ test "a wrapper inside a job is refused for just as long as that job runs" with 
 // A scene begins just after a boot. The job in this file has the number and start time of a process
 // that's alive now.
 fn leave_file_from_earlier_boot() {
-  bucket = `{"limit":{"interval":1000000,"burst":5},"empty_at":` + each("0}", "999000000}")
-  job = `{"process":{"pid":7,"started":900},"labels":1,"program":"lp","joined":0}`
-  write_file(
-    "bench/line.json",
-    `{"boot":"boot-0","bucket":` + bucket + `,"running":` + job + `,"waiting":[` + job + "]}",
-  )
-  Proc.strangers.push(7)
+  leave_line("boot-0", 1s, empty_at: each(0, 999_000_000), running: 7, waiting: [7])
 }
 
 test "a file from an earlier boot neither blocks the line nor gives labels" with scenarios {
@@ -699,29 +699,25 @@ table Fate   | arguments: Str   | exit_code: Int {
   gives_up   | "--wait 2s 1 lp" | 124
 }
 
-// Starts a wrapper, and waits until it's in line. Returns its number too.
-fn join(arguments: Str) -> (HostProcess, Pid) {
-  earlier = saved_line().waiting
-  process = start_command("run {arguments}")
-  loop {
-    wait(5ms)
-    if saved_line().waiting.last() is some(job) and not earlier.has(job) {
-      return (process, job.process.pid)
-    }
-  }
+// Waits until this many jobs are waiting, and returns the number of the last one's process.
+fn wait_for_line_of(count: Int) -> Pid {
+  while saved_line().waiting.size < count { wait(5ms) }
+  saved_line().waiting[count - 1].process.pid
 }
 
 // Queues these behind a command, and lowers the burst. Returns how long the job after them waits.
 fn ms_waited_behind(fates: [Fate], are_messages_blocked: Bool) -> Int {
   expect run_command("setup --interval 1ms --burst 5").exit_code == 0
   holder = start_and_wait("run 1 lp 999", 500ms)
-  jobs = fates.map(fate => {
-    (job, pid) = join(fate.arguments)
+  var jobs = List<HostProcess>()
+  for fate in fates {
+    jobs.push(queue(fate.arguments))
+    pid = wait_for_line_of(jobs.size)
     if are_messages_blocked and fate is not :prints { Proc.lingering.push(pid) }
-    job
-  })
+  }
 
-  (last, _) = join("1 lp")
+  last = queue("1 lp")
+  _ = wait_for_line_of(jobs.size + 1)
   start = uptime_ms()
   expect run_command("setup --interval 1ms --burst 4").exit_code == 0
   wait(2500ms)
