@@ -3,7 +3,6 @@ import cli
 import error
 import exec
 import io
-import settings
 import sockets
 import system
 import ./batch
@@ -17,7 +16,9 @@ import ./leaving
 import ./line { Job, Line, Pid, ProcessId }
 import ./lookout
 import ./machine
-import ./report
+import ./nesting
+import ./options { Feed, Lookout, Options, Run, Setup }
+import ./status
 import ./store
 import ./turn
 import ./zpl
@@ -79,47 +80,6 @@ spec fn has_seen_no_place() -> Bool {
       and every job in line.waiting { job.process != own })
 }
 
-// Makes print commands share one speed limit.
-data Options {
-  dir: cli.File?,  // the printer's folder (else $LABEL_PACER_DIR, or /var/lib/label-pacer)
-  action: Action,
-}
-
-type Action =
-  | setup(Setup)  // set the limit that every caller shares
-  | run(labels: Labels, command: cli.Rest, Run)  // wait for a turn, and then run the command
-  | feed(program: Text, arguments: cli.Rest, Feed)  // send the input's ZPL labels in paced pieces
-  | status  // show the bucket and the line
-  | lookout(pid: Pid, started: Int, Lookout)  // record when a job ends (`run` starts this itself)
-  | piece(copies: Labels, command: cli.Rest, Piece)  // run a piece (`feed` starts this itself)
-
-data Setup {
-  interval: Duration,  // the time that the printer needs for each label, such as 500ms
-  burst: Labels,       // how many labels it can take at once
-}
-
-data Run {
-  wait: Duration?,  // give up, with 124, if the command can't start within this time
-}
-
-data Feed {
-  piece: Labels?,  // the most copies in a piece (else half the burst)
-  from: Int = 1,   // the first label to send
-}
-
-data Lookout {
-  detach: Bool,  // leave that to another process, and exit at once
-}
-
-data Piece {
-  size: Size,  // how many bytes to read
-}
-
-Options is cli.Cli { dir as "--dir FOLDER", action as "COMMAND" }
-Setup is cli.Cli { interval as "--interval TIME", burst as "--burst LABELS" }
-Run is cli.Cli { wait as "--wait TIME" }
-Feed is cli.Cli { piece as "--piece N", from as "--from N" }
-
 fn set_up(folder: Path, options: Setup) -> u8 {
   interval = Interval.of(options.interval.micros())
     else return complain(pacer_failed, "--interval has to be from 1us to 24h")
@@ -134,30 +94,12 @@ fn cannot_run(folder: Path, program: Str, reason: system.FsError) -> u8 {
   leaving.complain(folder, exit_code, "can't run {program}: {reason}")
 }
 
-fn is_inside_running_job(folder: Path, pid: Pid) -> Bool {
-  line = store.load(folder)
-  outer = line.running else return false
-
-  // The file goes on showing a job as running until somebody asks, even after a restart.
-  if line.boot != machine.now().boot or machine.health_of(outer.process) is :gone { return false }
-
-  // sudo and `env -i` drop the job's variable, and a process whose parent ends gets a new one.
-  launch.is_part_of(outer) or machine.descends_from(pid, outer)
-}
-
 // A mistyped command shouldn't wait in line, or use up labels. This returns the exit code for one.
 fn refuse_command(folder: Path, words: Words) -> u8? {
   match Launcher.check(words) {
     :found => none
     :failed(reason) => cannot_run(folder, words[0], reason)
     :timed_out | :canceled | :malformed => complain(pacer_failed, "couldn't look for {words[0]}")
-  }
-}
-
-// A job that we're inside can't end until we do, so waiting for it would block the line for good.
-fn refuse_nesting(folder: Path, pid: Pid) {
-  if is_inside_running_job(folder, pid) {
-    fail error.other("this is inside a job that has the printer, and can't wait for it")
   }
 }
 
@@ -198,7 +140,7 @@ fn run(
 
   program = words[0]
   job = Job { process: machine.this_process(), labels, program, joined: machine.now().uptime }
-  refuse_nesting(folder, job.process.pid)
+  nesting.refuse_if_inside_running_job(folder, job.process.pid)
   if piece is not none {
     handover.while_wanted(() => take_printer(folder, job, deadline))
   } else {
@@ -253,7 +195,7 @@ fn feed_input(folder: Path, words: Words, options: Feed) -> u8 {
   }
 
   if refuse_command(folder, words) is some(exit_code) { return exit_code }
-  refuse_nesting(folder, machine.this_process().pid)
+  nesting.refuse_if_inside_running_job(folder, machine.this_process().pid)
 
   input = io.read_stdin(zpl.max_input_bytes) catch io.Error { reason: :too_large, .. } {
     return complain(pacer_failed, "the input is too large, at over {zpl.max_input_bytes >> 20} MiB")
@@ -261,15 +203,6 @@ fn feed_input(folder: Path, words: Words, options: Feed) -> u8 {
 
   burst = store.load(folder).bucket.limit.burst
   feed.send_batch(folder, words, batch.Batch.new(input, burst, options.piece, options.from))
-}
-
-fn show_status(folder: Path) -> u8 {
-  var line = store.load(folder)
-  now = machine.now()
-  census = machine.census(line.jobs())
-  line.catch_up(now, census)
-  io.write_stdout(report.status(line, now, census))
-  0
 }
 
 fn look_out(folder: Path, process: ProcessId, options: Lookout) -> u8 {
@@ -282,18 +215,17 @@ fn main() -> u8 {
     return if cli.report(e) == 0 { 0 } else { pacer_failed }
   }
 
-  folder: Path = (options.dir?.path()
-      else settings.path("LABEL_PACER_DIR")
-      else "/var/lib/label-pacer") catch e {
-    return complain(pacer_failed, "{e}")
-  }
+  folder = options.folder() catch e { return complain(pacer_failed, "{e}") }
 
   match options.action {
     :setup(setup) => set_up(folder, setup)
     :run(labels, command, how) => run_as_asked(folder, labels, command.texts(), how)
     :piece(copies, command, piece) => run_piece(folder, piece.size, copies, command.texts())
     :feed(program, arguments, how) => feed_input(folder, [program] + arguments.texts(), how)
-    :status => show_status(folder)
+    :status => {
+      status.show(folder)
+      0
+    }
     :lookout(pid, started, how) => look_out(folder, ProcessId { pid, started }, how)
   } catch e {
     message = match e {

@@ -1,6 +1,9 @@
-// The text that `status` prints.
+// The `status` command, which takes no lock and saves nothing.
+import io
 import unicode
 import ./line { Census, Job, Line, Now }
+import ./machine
+import ./store
 
 fn row(place: Str, job: Job, now: Now, census: Census) -> List<Text> {
   age = Duration.from_seconds((now.uptime - job.joined) / 1_000_000)
@@ -9,7 +12,7 @@ fn row(place: Str, job: Job, now: Now, census: Census) -> List<Text> {
 }
 
 // `line` has to have caught up with `now`.
-pub fn status(line: Line, now: Now, census: Census) -> Text {
+fn report(line: Line, now: Now, census: Census) -> Text {
   limit = line.bucket.limit
   heading = "{line.available(now)} of {limit.burst.with_noun("label", "labels")} "
     + "available, and one more every {limit.interval * 1us}\n"
@@ -19,4 +22,12 @@ pub fn status(line: Line, now: Now, census: Census) -> Text {
   if line.running is some(job) { rows.push(row("running", job, now, census)) }
   for index, job in line.waiting { rows.push(row("{index + 1}", job, now, census)) }
   heading + unicode.format_table(rows, [:left, :right, :right, :right, :left])
+}
+
+pub fn show(folder: Path) {
+  var line = store.load(folder)
+  now = machine.now()
+  census = machine.census(line.jobs())
+  line.catch_up(now, census)
+  io.write_stdout(report(line, now, census))
 }
