@@ -151,7 +151,7 @@ fn send_pieces(folder: Path, words: Words, batch: Batch, edit stop: Stop) -> u8 
 
 // Ends the program, with the batch's exit code. If a signal stopped the batch, the program dies of
 // that in place of exiting.
-pub fn send_batch(folder: Path, words: Words, batch: Batch) -> u8 {
+pub fn send_batch(folder: Path, words: Words, batch: Batch) -> never {
   claim never uses io.lock
   claim send_pieces.calls.size <= 1
   claim before tasks.Exit.quit(code) {
@@ -192,4 +192,6 @@ pub fn send_batch(folder: Path, words: Words, batch: Batch) -> u8 {
     // If we returned, a signal could end us without a word once the queue had closed.
     tasks.quit(exit_code)
   })
+
+  never
 }

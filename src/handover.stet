@@ -4,9 +4,13 @@ import file_changes
 import io
 import system { Stdin }
 import tasks
+import ./bucket { Labels }
 
 // `feed` has been killed or interrupted.
 pub data CalledOff {}
+
+// The burst has been lowered since the piece was cut.
+pub data NoLongerFits { copies: Labels, burst: Labels }
 
 // Reads a piece of this size from standard input, into a file that has no name. The command reads
 // it from there, since in a pipe it would be cut short if `feed` were killed.

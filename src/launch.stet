@@ -7,6 +7,11 @@ import ./line { Job }
 
 pub type Words = List<Text> where it.size > 0
 
+pub type Failure =
+  | cannot_run(program: Text, reason: system.FsError)
+  | not_checked(program: Text)
+  | not_started(program: Text)
+
 // One process may be several jobs, on different printers, so the time tells them apart.
 pub fn mark(job: Job) -> Text { "{job.process.pid}:{job.process.started}:{job.joined}" }
 
@@ -18,6 +23,23 @@ fn inherited_marks() -> List<Text> {
 
 // Returns true if this wrapper was started by the job's command, however indirectly.
 pub fn is_part_of(job: Job) -> Bool { inherited_marks().has(mark(job)) }
+
+// A mistyped command shouldn't wait in line, or use up labels.
+pub fn check(words: Words) {
+  match Launcher.check(words) {
+    :found => {}
+    :failed(reason) => fail Failure.cannot_run(words[0], reason)
+    :timed_out | :canceled | :malformed => fail Failure.not_checked(words[0])
+  }
+}
+
+// Replaces this process with the job's command, whose input is the piece if there is one.
+pub fn become_command(words: Words, job: Job, piece: read io.File?) -> never {
+  match Launcher.replace(words, job, piece) {
+    :failed(reason) => fail Failure.cannot_run(words[0], reason)
+    :timed_out | :canceled | :malformed => fail Failure.not_started(words[0])
+  }
+}
 
 pub port Launcher {
   // Says why the command couldn't be started, if that can be told without trying.

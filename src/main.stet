@@ -1,6 +1,5 @@
 // label-pacer makes unrelated print commands share one speed limit.
 import cli
-import error
 import exec
 import io
 import sockets
@@ -9,6 +8,7 @@ import ./batch
 import ./bucket { Interval, Labels, Limit }
 import ./ctrl_z
 import ./exit { complain, gave_up, interrupted, pacer_failed }
+import ./failure
 import ./feed
 import ./handover
 import ./launch { Launcher, Words }
@@ -80,27 +80,8 @@ spec fn has_seen_no_place() -> Bool {
       and every job in line.waiting { job.process != own })
 }
 
-fn set_up(folder: Path, options: Setup) -> u8 {
-  interval = Interval.of(options.interval.micros())
-    else return complain(pacer_failed, "--interval has to be from 1us to 24h")
-  limit = Limit { interval, burst: options.burst }
+fn set_up(folder: Path, limit: Limit) {
   ctrl_z.put_off(signals => turn.retry_while_busy(signals, () => store.set_up(folder, limit)))
-  0
-}
-
-// The codes are a shell's.
-fn cannot_run(folder: Path, program: Str, reason: system.FsError) -> u8 {
-  exit_code: u8 = if reason is :missing { 127 } else { 126 }
-  leaving.complain(folder, exit_code, "can't run {program}: {reason}")
-}
-
-// A mistyped command shouldn't wait in line, or use up labels. This returns the exit code for one.
-fn refuse_command(folder: Path, words: Words) -> u8? {
-  match Launcher.check(words) {
-    :found => none
-    :failed(reason) => cannot_run(folder, words[0], reason)
-    :timed_out | :canceled | :malformed => complain(pacer_failed, "couldn't look for {words[0]}")
-  }
 }
 
 // Returns once the job's command may start.
@@ -117,7 +98,7 @@ fn run(
   rest: [Text],
   deadline: Int? = none,
   piece: read io.File? = none,
-) -> u8 {
+) -> never {
   // The job is this very process, and asks this printer for all the labels that it was told of.
   claim before turn.wait_for_turn(printer, job, until) {
     printer == folder
@@ -134,9 +115,8 @@ fn run(
   // It only gives up if it has a deadline, and the clock has reached that.
   claim if fails turn.GaveUp(_) { turn.has_come(deadline) }
 
-  words = Words.of(copy if rest.first() == "--" { rest[1..] } else { rest })
-    else return complain(pacer_failed, "a command has to follow the number of labels")
-  if refuse_command(folder, words) is some(exit_code) { return exit_code }
+  words = options.command_in(rest)
+  launch.check(words)
 
   program = words[0]
   job = Job { process: machine.this_process(), labels, program, joined: machine.now().uptime }
@@ -147,38 +127,30 @@ fn run(
     take_printer(folder, job, deadline)
   }
 
-  match Launcher.replace(words, job, piece) {
-    :failed(reason) => cannot_run(folder, program, reason)
-    :timed_out | :canceled | :malformed =>
-      leaving.complain(folder, pacer_failed, "{program} wasn't started")
-  }
+  launch.become_command(words, job, piece)
 }
 
-fn run_as_asked(folder: Path, labels: Labels, rest: [Text], options: Run) -> u8 {
+fn run_as_asked(folder: Path, labels: Labels, rest: [Text], how: Run) -> never {
   claim before run(_, _, _, deadline, _) {
-    if options.wait is some(time) {
+    if how.wait is some(time) {
       last machine.now() returned start and deadline == start.uptime + time.micros()
     } else {
       deadline is none
     }
   }
 
-  wait = options.wait else return run(folder, labels, rest)
-  if not (0s <= wait <= 24h) {
-    return complain(pacer_failed, "--wait has to be from 0s to 24h")
-  }
-
+  wait = how.wait else run(folder, labels, rest)
+  if not (0s <= wait <= 24h) { fail options.Mistake.wait }
   run(folder, labels, rest, deadline: machine.now().uptime + wait.micros())
 }
 
-fn run_piece(folder: Path, size: Size, copies: Labels, rest: [Text]) -> u8 {
+fn run_piece(folder: Path, size: Size, copies: Labels, rest: [Text]) -> never {
   run(folder, copies, rest, piece: handover.receive(folder, size)) catch turn.TooLarge(piece) {
-    message = "the burst is now {piece.burst}, so a piece of {copies} no longer fits"
-    leaving.complain(folder, pacer_failed, message)
+    fail handover.NoLongerFits { copies, burst: piece.burst }
   }
 }
 
-fn feed_input(folder: Path, words: Words, options: Feed) -> u8 {
+fn feed_input(folder: Path, words: Words, options: Feed) -> never {
   // What's sent is the batch that was made of all the input, as the options say.
   claim before batch.Batch.new(input, _, piece, from) {
     last io.read_stdin(_) returned bytes
@@ -194,20 +166,19 @@ fn feed_input(folder: Path, words: Words, options: Feed) -> u8 {
       and made == sent
   }
 
-  if refuse_command(folder, words) is some(exit_code) { return exit_code }
+  launch.check(words)
   nesting.refuse_if_inside_running_job(folder, machine.this_process().pid)
 
   input = io.read_stdin(zpl.max_input_bytes) catch io.Error { reason: :too_large, .. } {
-    return complain(pacer_failed, "the input is too large, at over {zpl.max_input_bytes >> 20} MiB")
+    fail zpl.TooLarge {}
   }
 
   burst = store.load(folder).bucket.limit.burst
   feed.send_batch(folder, words, batch.Batch.new(input, burst, options.piece, options.from))
 }
 
-fn look_out(folder: Path, process: ProcessId, options: Lookout) -> u8 {
+fn look_out(folder: Path, process: ProcessId, options: Lookout) {
   if options.detach { lookout.detach(folder, process) } else { lookout.watch(folder, process) }
-  0
 }
 
 fn main() -> u8 {
@@ -217,36 +188,12 @@ fn main() -> u8 {
 
   folder = options.folder() catch e { return complain(pacer_failed, "{e}") }
 
-  match options.action {
-    :setup(setup) => set_up(folder, setup)
+  failure.exit_code_of(folder, () => match options.action {
+    :setup(how) => set_up(folder, how.limit())
     :run(labels, command, how) => run_as_asked(folder, labels, command.texts(), how)
     :piece(copies, command, piece) => run_piece(folder, piece.size, copies, command.texts())
     :feed(program, arguments, how) => feed_input(folder, [program] + arguments.texts(), how)
-    :status => {
-      status.show(folder)
-      0
-    }
+    :status => status.show(folder)
     :lookout(pid, started, how) => look_out(folder, ProcessId { pid, started }, how)
-  } catch e {
-    message = match e {
-      store.Unusable(:not_set_up) => "no limit is set in {folder}, so run `label-pacer setup`"
-      store.Unusable(:damaged) => "{folder}/line.json is damaged, so run `label-pacer setup` again"
-      turn.TooLarge(job) => "{job.labels} labels are too many at once, so split them into batches of up to {job.burst}, or use `label-pacer feed`"
-      zpl.Unfinished(label) =>
-        "label {label.number} has no ^XZ, so the input may have been cut short"
-      batch.Refusal(:no_label) => "the input has no label, which would start with ^XA"
-      batch.Refusal(:no_such_label(total)) => "--from has to be a label's number, from 1 to {total}"
-      batch.Refusal(:piece_too_large(burst)) =>
-        "--piece has to be from 1 to the burst, which is {burst}"
-      batch.Refusal(:label_too_large(number, burst)) =>
-        "label {number} has more copies than the burst, which is {burst}"
-      turn.GaveUp(_) =>
-        return leaving.complain(folder, gave_up, "gave up waiting, and nothing was sent")
-      handover.CalledOff(_) => return interrupted
-      io.Error(cause) => "{cause}"
-      error.Error(cause) => "{cause}"
-    }
-
-    leaving.complain(folder, pacer_failed, message)
-  }
+  })
 }

@@ -1,7 +1,8 @@
 // The command line. The comments on these types are the text of `--help`.
 import cli
 import settings
-import ./bucket { Labels }
+import ./bucket { Interval, Labels, Limit }
+import ./launch { Words }
 import ./line { Pid }
 
 // Makes print commands share one speed limit.
@@ -47,4 +48,17 @@ Feed is cli.Cli { piece as "--piece N", from as "--from N" }
 
 pub fn Options.folder(self) -> Path {
   @dir?.path() else settings.path("LABEL_PACER_DIR") else "/var/lib/label-pacer"
+}
+
+// What's wrong with a command line whose types are right.
+pub type Mistake = interval | wait | no_command
+
+pub fn Setup.limit(self) -> Limit {
+  interval = Interval.of(@interval.micros()) else fail Mistake.interval
+  Limit { interval, burst: @burst }
+}
+
+// The print command, from the words that follow the number of labels.
+pub fn command_in(rest: [Text]) -> Words {
+  Words.of(copy if rest.first() == "--" { rest[1..] } else { rest }) else fail Mistake.no_command
 }

@@ -5,6 +5,9 @@ pub const max_input_bytes = 256 << 20
 
 pub type Input = List<u8> where it.size <= max_input_bytes
 
+// The input has more bytes than that.
+pub data TooLarge {}
+
 // Stands for any number of copies that's too large for every burst.
 const too_many = max_labels + 1
 
