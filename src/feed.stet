@@ -1,5 +1,5 @@
-// Sends a batch's pieces one after another. Each gets a wrapper of its own, which is an ordinary
-// job.
+// The `feed` command. It reads a batch, and sends its pieces one after another. Each gets a wrapper
+// of its own, which is an ordinary job.
 import exec { DetachedResult, Exec }
 import io
 import net { Net }
@@ -10,6 +10,10 @@ import ./batch { Batch, Piece }
 import ./exit { insist, pacer_failed }
 import ./launch { Words }
 import ./machine
+import ./nesting
+import ./options { Feed }
+import ./store
+import ./zpl
 
 // The command is to have all that it would under `run`, apart from its input.
 const like_us = exec.Start {
@@ -151,7 +155,7 @@ fn send_pieces(folder: Path, words: Words, batch: Batch, edit stop: Stop) -> u8 
 
 // Ends the program, with the batch's exit code. If a signal stopped the batch, the program dies of
 // that in place of exiting.
-pub fn send_batch(folder: Path, words: Words, batch: Batch) -> never {
+fn send_batch(folder: Path, words: Words, batch: Batch) -> never {
   claim never uses io.lock
   claim send_pieces.calls.size <= 1
   claim before tasks.Exit.quit(code) {
@@ -194,4 +198,33 @@ pub fn send_batch(folder: Path, words: Words, batch: Batch) -> never {
   })
 
   never
+}
+
+// Refuses what it can before it reads its input, and sends nothing until it has checked all of
+// that.
+pub fn run(folder: Path, words: Words, how: Feed) -> never {
+  // What's sent is the batch that was made of all the input, as the options say.
+  claim before Batch.new(input, _, piece, from) {
+    last io.read_stdin(_) returned bytes
+      and bytes == input
+      and piece == how.piece
+      and from == how.from
+  }
+
+  claim before send_batch(printer, command, sent) {
+    printer == folder
+      and command == words
+      and last Batch.new(_, _, _, _) returned made
+      and made == sent
+  }
+
+  launch.check(words)
+  nesting.refuse_if_inside_running_job(folder, machine.this_process().pid)
+
+  input = io.read_stdin(zpl.max_input_bytes) catch io.Error { reason: :too_large, .. } {
+    fail zpl.TooLarge {}
+  }
+
+  burst = store.load(folder).bucket.limit.burst
+  send_batch(folder, words, Batch.new(input, burst, how.piece, how.from))
 }

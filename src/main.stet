@@ -21,7 +21,7 @@ import ./options { Feed, Lookout, Options, Run, Setup }
 import ./status
 import ./store
 import ./turn
-import ./zpl
+import ./wrapper
 
 // No command is started until its job has been let go.
 claim before Launcher.replace(_, launched) {
@@ -84,99 +84,6 @@ fn set_up(folder: Path, limit: Limit) {
   ctrl_z.put_off(signals => turn.retry_while_busy(signals, () => store.set_up(folder, limit)))
 }
 
-// Returns once the job's command may start.
-fn take_printer(folder: Path, job: Job, deadline: Int?) {
-  turn.wait_for_turn(folder, job, deadline)
-  lookout.post(folder, job.process)
-  turn.sleep_until(machine.tick_after_joining(job))
-}
-
-// Doesn't return if the command starts. Its input is the piece, if there is one.
-fn run(
-  folder: Path,
-  labels: Labels,
-  rest: [Text],
-  deadline: Int? = none,
-  piece: read io.File? = none,
-) -> never {
-  // The job is this very process, and asks this printer for all the labels that it was told of.
-  claim before turn.wait_for_turn(printer, job, until) {
-    printer == folder
-      and job.labels == labels
-      and until == deadline
-      and last machine.this_process() returned job.process
-  }
-
-  // A job that gives up was never let go, so it has paid nothing, and its command never started.
-  claim if fails turn.GaveUp(_) {
-    store.ask never returned :go and Launcher.replace never called
-  }
-
-  // It only gives up if it has a deadline, and the clock has reached that.
-  claim if fails turn.GaveUp(_) { turn.has_come(deadline) }
-
-  words = options.command_in(rest)
-  launch.check(words)
-
-  program = words[0]
-  job = Job { process: machine.this_process(), labels, program, joined: machine.now().uptime }
-  nesting.refuse_if_inside_running_job(folder, job.process.pid)
-  if piece is not none {
-    handover.while_wanted(() => take_printer(folder, job, deadline))
-  } else {
-    take_printer(folder, job, deadline)
-  }
-
-  launch.become_command(words, job, piece)
-}
-
-fn run_as_asked(folder: Path, labels: Labels, rest: [Text], how: Run) -> never {
-  claim before run(_, _, _, deadline, _) {
-    if how.wait is some(time) {
-      last machine.now() returned start and deadline == start.uptime + time.micros()
-    } else {
-      deadline is none
-    }
-  }
-
-  wait = how.wait else run(folder, labels, rest)
-  if not (0s <= wait <= 24h) { fail options.Mistake.wait }
-  run(folder, labels, rest, deadline: machine.now().uptime + wait.micros())
-}
-
-fn run_piece(folder: Path, size: Size, copies: Labels, rest: [Text]) -> never {
-  run(folder, copies, rest, piece: handover.receive(folder, size)) catch turn.TooLarge(piece) {
-    fail handover.NoLongerFits { copies, burst: piece.burst }
-  }
-}
-
-fn feed_input(folder: Path, words: Words, options: Feed) -> never {
-  // What's sent is the batch that was made of all the input, as the options say.
-  claim before batch.Batch.new(input, _, piece, from) {
-    last io.read_stdin(_) returned bytes
-      and bytes == input
-      and piece == options.piece
-      and from == options.from
-  }
-
-  claim before feed.send_batch(printer, command, sent) {
-    printer == folder
-      and command == words
-      and last batch.Batch.new(_, _, _, _) returned made
-      and made == sent
-  }
-
-  launch.check(words)
-  nesting.refuse_if_inside_running_job(folder, machine.this_process().pid)
-
-  input = io.read_stdin(zpl.max_input_bytes) catch io.Error { reason: :too_large, .. } {
-    fail zpl.TooLarge {}
-  }
-
-  burst = store.load(folder).bucket.limit.burst
-  feed.send_batch(folder, words, batch.Batch.new(input, burst, options.piece, options.from))
-}
-
 fn look_out(folder: Path, process: ProcessId, options: Lookout) {
   if options.detach { lookout.detach(folder, process) } else { lookout.watch(folder, process) }
 }
@@ -190,9 +97,9 @@ fn main() -> u8 {
 
   failure.exit_code_of(folder, () => match options.action {
     :setup(how) => set_up(folder, how.limit())
-    :run(labels, command, how) => run_as_asked(folder, labels, command.texts(), how)
-    :piece(copies, command, piece) => run_piece(folder, piece.size, copies, command.texts())
-    :feed(program, arguments, how) => feed_input(folder, [program] + arguments.texts(), how)
+    :run(labels, command, how) => wrapper.run(folder, labels, command.texts(), how)
+    :piece(copies, command, piece) => wrapper.run_piece(folder, piece.size, copies, command.texts())
+    :feed(program, arguments, how) => feed.run(folder, [program] + arguments.texts(), how)
     :status => status.show(folder)
     :lookout(pid, started, how) => look_out(folder, ProcessId { pid, started }, how)
   })

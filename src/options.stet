@@ -4,6 +4,7 @@ import settings
 import ./bucket { Interval, Labels, Limit }
 import ./launch { Words }
 import ./line { Pid }
+import ./machine
 
 // Makes print commands share one speed limit.
 pub data Options {
@@ -56,6 +57,21 @@ pub type Mistake = interval | wait | no_command
 pub fn Setup.limit(self) -> Limit {
   interval = Interval.of(@interval.micros()) else fail Mistake.interval
   Limit { interval, burst: @burst }
+}
+
+// The uptime at which the job is to give up. Its time counts from this call.
+pub fn Run.deadline(self) -> Int? {
+  claim if succeeds {
+    if @wait is some(time) {
+      last machine.now() returned start and result == start.uptime + time.micros()
+    } else {
+      result is none
+    }
+  }
+
+  wait = try @wait
+  if not (0s <= wait <= 24h) { fail Mistake.wait }
+  machine.now().uptime + wait.micros()
 }
 
 // The print command, from the words that follow the number of labels.
