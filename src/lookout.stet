@@ -6,6 +6,7 @@ import tasks
 import ./ctrl_z
 import ./line { Pid, ProcessId }
 import ./machine
+import ./options { Lookout }
 import ./store
 import ./turn
 
@@ -37,7 +38,7 @@ fn dismiss(lookout: Pid) {
 }
 
 // The go-between's work. It prints the lookout's number.
-pub fn detach(folder: Path, process: ProcessId) {
+fn detach(folder: Path, process: ProcessId) {
   command: Command =
     "/proc/self/exe --dir={any_argument(folder)} lookout {process.pid} {process.started}"
   :started(lookout) =
@@ -46,7 +47,7 @@ pub fn detach(folder: Path, process: ProcessId) {
 }
 
 // Waits for the process to end, and puts that on record.
-pub fn watch(folder: Path, process: ProcessId) {
+fn watch(folder: Path, process: ProcessId) {
   // The end is never taken as earlier than it was.
   claim before machine.now() { machine.health_of(process) returned :gone }
   claim before store.record_end(printer, ended, seen) {
@@ -62,4 +63,9 @@ pub fn watch(folder: Path, process: ProcessId) {
   ctrl_z.put_off(signals => {
     turn.retry_while_busy(signals, () => store.record_end(folder, process, seen))
   })
+}
+
+// The `lookout` command, which is run first as the go-between and then as the lookout itself.
+pub fn run(folder: Path, process: ProcessId, how: Lookout) {
+  if how.detach { detach(folder, process) } else { watch(folder, process) }
 }

@@ -1,27 +1,42 @@
-// label-pacer makes unrelated print commands share one speed limit.
+// label-pacer makes unrelated print commands share one speed limit. This file picks the command to
+// run, and has the claims about the whole program, which Stet only accepts here.
 import cli
 import exec
 import io
 import sockets
-import system
-import ./batch
-import ./bucket { Interval, Labels, Limit }
 import ./ctrl_z
-import ./exit { complain, gave_up, interrupted, pacer_failed }
+import ./exit { complain, pacer_failed }
 import ./failure
 import ./feed
 import ./handover
-import ./launch { Launcher, Words }
+import ./launch { Launcher }
 import ./leaving
-import ./line { Job, Line, Pid, ProcessId }
+import ./line { Line, ProcessId }
 import ./lookout
 import ./machine
-import ./nesting
-import ./options { Feed, Lookout, Options, Run, Setup }
+import ./options { Options }
+import ./setup
 import ./status
 import ./store
 import ./turn
 import ./wrapper
+
+fn main() -> u8 {
+  options = cli.read<Options>("label-pacer") catch e {
+    return if cli.report(e) == 0 { 0 } else { pacer_failed }
+  }
+
+  folder = options.folder() catch e { return complain(pacer_failed, "{e}") }
+
+  failure.exit_code_of(folder, () => match options.action {
+    :setup(how) => setup.run(folder, how.limit())
+    :run(labels, command, how) => wrapper.run(folder, labels, command.texts(), how)
+    :piece(copies, command, piece) => wrapper.run_piece(folder, piece.size, copies, command.texts())
+    :feed(program, arguments, how) => feed.run(folder, [program] + arguments.texts(), how)
+    :status => status.show(folder)
+    :lookout(pid, started, how) => lookout.run(folder, ProcessId { pid, started }, how)
+  })
+}
 
 // No command is started until its job has been let go.
 claim before Launcher.replace(_, launched) {
@@ -78,29 +93,4 @@ spec fn has_seen_no_place() -> Bool {
       and last machine.this_process() returned own
       and line.running?.process != own
       and every job in line.waiting { job.process != own })
-}
-
-fn set_up(folder: Path, limit: Limit) {
-  ctrl_z.put_off(signals => turn.retry_while_busy(signals, () => store.set_up(folder, limit)))
-}
-
-fn look_out(folder: Path, process: ProcessId, options: Lookout) {
-  if options.detach { lookout.detach(folder, process) } else { lookout.watch(folder, process) }
-}
-
-fn main() -> u8 {
-  options = cli.read<Options>("label-pacer") catch e {
-    return if cli.report(e) == 0 { 0 } else { pacer_failed }
-  }
-
-  folder = options.folder() catch e { return complain(pacer_failed, "{e}") }
-
-  failure.exit_code_of(folder, () => match options.action {
-    :setup(how) => set_up(folder, how.limit())
-    :run(labels, command, how) => wrapper.run(folder, labels, command.texts(), how)
-    :piece(copies, command, piece) => wrapper.run_piece(folder, piece.size, copies, command.texts())
-    :feed(program, arguments, how) => feed.run(folder, [program] + arguments.texts(), how)
-    :status => status.show(folder)
-    :lookout(pid, started, how) => look_out(folder, ProcessId { pid, started }, how)
-  })
 }
