@@ -5,4 +5,4 @@ limits src/main.stet
   may read /proc
   may edit $--dir, $LABEL_PACER_DIR, /var/lib/label-pacer
   may run anything
-  only src/launch, src/ctrl_z, src/lookout, src/feed, src/exit may use programs
+  only src/launch, src/ctrl_z, src/lookout, src/feed, src/say may use programs

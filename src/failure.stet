@@ -5,8 +5,8 @@ import ./batch
 import ./exit { gave_up, interrupted, pacer_failed }
 import ./handover
 import ./launch
-import ./leaving
 import ./options
+import ./say
 import ./store
 import ./turn
 import ./zpl
@@ -52,11 +52,15 @@ pub fn exit_code_of(
       error.Error(cause) => "{cause}"
     }
 
-    return leaving.complain(folder, exit_code, message)
+    say.while_leaving(folder, message)
+    return exit_code
   }
 
   0
 }
 
 // For a failure that can only come before a job has asked to go, so there's no place to leave.
-fn refuse(message: Str) -> u8 { exit.complain(pacer_failed, message) }
+pub fn refuse(message: Str) -> u8 {
+  say.outside_line(message)
+  pacer_failed
+}

@@ -7,11 +7,12 @@ import sockets { SignalQueue, Signals }
 import tasks
 import unix { Process, SignalKind }
 import ./batch { Batch, Piece }
-import ./exit { insist, pacer_failed }
+import ./exit { pacer_failed }
 import ./launch { Words }
 import ./machine
 import ./nesting
 import ./options { Feed }
+import ./say
 import ./store
 import ./zpl
 
@@ -69,6 +70,14 @@ fn collect_orphans() {
   while Exec.reap() is :exited(_, _) | :killed(_, _) {}
 }
 
+// Reports a failure of our own, and returns the exit code that the piece counts as having.
+fn report_failure(message: Str) -> u8 {
+  claim result == pacer_failed
+
+  say.while_feeding(message)
+  pacer_failed
+}
+
 // Runs one piece to its end, and returns its exit status as a shell would.
 fn send(folder: Path, words: Words, piece: Piece, edit stop: Stop) -> u8 {
   // The piece has one wrapper, which is written its bytes, and it only succeeds if that does.
@@ -81,7 +90,7 @@ fn send(folder: Path, words: Words, piece: Piece, edit stop: Stop) -> u8 {
   claim if succeeds and result == 0 { last exec.wait_for_end(_) returned :exited(0) }
 
   :started(wrapper) = start_wrapper(folder, words, piece)
-    else return insist(pacer_failed, "the next piece couldn't be started")
+    else return report_failure("the next piece couldn't be started")
   pipe = Exec.stream(wrapper, :input) else panic("it was started with a pipe")
 
   // If the wrapper ends before it has read this, its status says why.
@@ -99,18 +108,21 @@ fn send(folder: Path, words: Words, piece: Piece, edit stop: Stop) -> u8 {
   match exec.wait_for_end(wrapper) {
     :exited(code) => u8(code)
     :killed(signal) => 128 + u8(signal)
-    :gone | :timed_out => insist(pacer_failed, "the piece wasn't seen to end")
+    :gone | :timed_out => report_failure("the piece wasn't seen to end")
   }
 }
 
 // Reports a batch that has stopped before the label with this index.
 fn stop_at(batch: Batch, index: Size, exit_code: u8) -> u8 {
+  claim result == exit_code
+
   number = index + 1
-  insist(
-    exit_code,
+  say.while_feeding(
     "stopped at label {number} of {batch.labels.size}, "
-      + "so check the printer and go on with --from {number}",
+      + "so check the printer and go on with --from {number}"
   )
+
+  exit_code
 }
 
 // Nothing has been sent and this is the chosen label, or it follows a latest piece that succeeded.
@@ -144,7 +156,7 @@ fn send_pieces(folder: Path, words: Words, batch: Batch, edit stop: Stop) -> u8 
 
     if stop.check(0s) is some(signal) { return stop_at(batch, next, signal.exit_code()) }
     piece = batch.piece_at(next)
-    status = send(folder, words, piece, edit stop) catch e { insist(pacer_failed, "{e}") }
+    status = send(folder, words, piece, edit stop) catch e { report_failure("{e}") }
     if status != 0 { return stop_at(batch, next, status) }
     next = piece.after
     collect_orphans()

@@ -1,9 +1,6 @@
-// A job that fails may still have its place, or the printer. Exiting would free either, but its
-// message comes first, and nobody may be reading that.
+// How a job that has failed gets out of the line before it exits, for `say.while_leaving`.
 import sockets { SignalQueue }
-import tasks
 import ./ctrl_z
-import ./exit
 import ./machine
 import ./store
 
@@ -14,7 +11,7 @@ const try_every = 50ms
 const tries_for_lock = 3
 
 // Only returns false if this process surely has neither a place nor the printer.
-fn may_be_in_line(folder: Path) -> Bool {
+pub fn may_be_in_line(folder: Path) -> Bool {
   own = machine.this_process() catch _ { return true }
   line = store.load(folder) catch e { return e is not store.Unusable(_) }
   line.running?.process == own or line.waiting.any(job => job.process == own)
@@ -31,7 +28,7 @@ fn leave(folder: Path) {
 
 // Leaves the line as soon as that can be saved, and then sleeps until it's canceled. It only
 // returns if it can't get the lock.
-fn stay_out_of_line(signals: SignalQueue, folder: Path) {
+pub fn stay_out_of_line(signals: SignalQueue, folder: Path) {
   var tries_left = tries_for_lock
   while tries_left > 0 {
     ctrl_z.sleep(signals, try_every)
@@ -43,16 +40,4 @@ fn stay_out_of_line(signals: SignalQueue, folder: Path) {
       ctrl_z.sleep(signals, forever)
     }
   }
-}
-
-// Like `exit.complain`, but it holds nobody up while the message is blocked. A job that can't get
-// the lock drops the message, so that it can leave by exiting.
-pub fn complain(folder: Path, exit_code: u8, message: Str) -> u8 {
-  if not may_be_in_line(folder) { return exit.complain(exit_code, message) }
-
-  tasks.cancel_when(
-    () => ctrl_z.put_off(signals => stay_out_of_line(signals, folder)),
-    () => exit.say_until_canceled(message),
-  ) catch _ {}  // It was canceled, since the message has been written.
-  exit_code
 }

@@ -5,7 +5,7 @@ import exec
 import io
 import sockets
 import ./ctrl_z
-import ./exit { complain, pacer_failed }
+import ./exit { pacer_failed }
 import ./failure
 import ./feed
 import ./handover
@@ -15,6 +15,7 @@ import ./line { Line, ProcessId }
 import ./lookout
 import ./machine
 import ./options { Options }
+import ./say
 import ./setup
 import ./status
 import ./store
@@ -26,7 +27,7 @@ fn main() -> u8 {
     return if cli.report(e) == 0 { 0 } else { pacer_failed }
   }
 
-  folder = options.folder() catch e { return complain(pacer_failed, "{e}") }
+  folder = options.folder() catch e { return failure.refuse("{e}") }
 
   failure.exit_code_of(folder, () => match options.action {
     :setup(how) => setup.run(folder, how.limit())
@@ -47,7 +48,7 @@ claim never uses programs except [
   Launcher.replace,
   exec.check_exists,
   ctrl_z.suspend,
-  exit.say_until_canceled,
+  say.write_until_canceled,
   lookout.post,
   lookout.detach,
   feed.send,
@@ -84,7 +85,7 @@ claim before Log.line(_) {
   after Line.ask(_, _, _, _, _) returned _ { has_seen_no_place() }
 }
 
-// Only `feed`, which never has a place itself, blocks on a message in the other way.
+// The other write that blocks is only for `feed`, which never has a place itself.
 claim never uses io.print_error except [feed.send_batch]
 
 spec fn has_seen_no_place() -> Bool {

@@ -61,8 +61,9 @@ fn save(locked: LockedFolder, line: Line) {
   io.save(file_in(locked.folder), json.encode(line))
 }
 
-// Sets the limit, and keeps the line if there's one that can be read.
-pub fn set_up(folder: Path, limit: Limit) {
+// Sets the limit, and keeps the line if there's one that can be read. Returns true if it replaced
+// a damaged file.
+pub fn set_up(folder: Path, limit: Limit) -> Bool {
   claim before load(from) { from == folder and is_locked_once(folder) }
   claim before save(into, _) { into.folder == folder and is_locked_once(folder) }
 
@@ -96,9 +97,7 @@ pub fn set_up(folder: Path, limit: Limit) {
 
   line.set_limit(limit, machine.now())
   save(locked, line)
-
-  _ = take locked  // Nobody is to wait for the lock while the message is blocked.
-  if was_damaged { Log.line("label-pacer: replacing the damaged line.json") }
+  was_damaged
 }
 
 // Asks whether the job may go. What the answer changed is on the disk before it's returned.

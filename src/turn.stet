@@ -5,9 +5,9 @@ import sockets { SignalQueue }
 import tasks
 import ./bucket { Labels }
 import ./ctrl_z
-import ./exit
 import ./line { Answer, Job }
 import ./machine { Health }
+import ./say
 import ./store
 
 pub data TooLarge { labels: Labels, burst: Labels }
@@ -50,10 +50,7 @@ pub fn retry_while_busy<R, E>(signals: SignalQueue, change: fn() -> R fails stor
       delay = if waited < short_wait { 1ms } else { retries.next_delay() }
       ctrl_z.sleep(signals, delay)
       if waited < long_wait <= waited + delay {
-        // We may have a place in the line, so this is dropped if it's blocked.
-        tasks.limit_waits(watch_every, () => {
-          exit.say_until_canceled("still waiting for the lock on the printer's folder")
-        })
+        say.while_waiting("still waiting for the lock on the printer's folder")
       }
 
       waited += delay
