@@ -3,7 +3,7 @@ import error
 import io
 import ./batch
 import ./exit { gave_up, interrupted, pacer_failed }
-import ./handover
+import ./handover { CalledOff, NoLongerFits }
 import ./launch
 import ./options
 import ./say
@@ -14,7 +14,9 @@ import ./zpl
 // Runs one of the program's commands, and returns its exit code once any failure has been reported.
 pub fn exit_code_of(
   folder: Path,
-  command: fn() fails options.Mistake | store.Unusable | launch.Failure | turn.TooLarge | turn.GaveUp | handover.NoLongerFits | handover.CalledOff | zpl.TooLarge | zpl.Unfinished | batch.Refusal | io.Error | error.Error,
+  command: fn() fails io.Error | error.Error | options.Mistake | store.Unusable  // in any command
+    | launch.Failure | turn.TooLarge | turn.GaveUp | NoLongerFits | CalledOff  // in a job
+      | zpl.TooLarge | zpl.Unfinished | batch.Refusal,  // in `feed`
 ) -> u8 {
   command() catch e {
     var exit_code = pacer_failed
@@ -37,9 +39,9 @@ pub fn exit_code_of(
         exit_code = gave_up
         "gave up waiting, and nothing was sent"
       }
-      handover.NoLongerFits(piece) =>
+      NoLongerFits(piece) =>
         "the burst is now {piece.burst}, so a piece of {piece.copies} no longer fits"
-      handover.CalledOff(_) => return interrupted
+      CalledOff(_) => return interrupted
       zpl.Unfinished(label) =>
         "label {label.number} has no ^XZ, so the input may have been cut short"
       batch.Refusal(:no_label) => "the input has no label, which would start with ^XA"

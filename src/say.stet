@@ -2,7 +2,7 @@
 // paused terminal, and a process that blocks on it keeps whatever it holds. So the wrong function
 // can stop the line. Choose by what the process is doing, and call none while it holds the lock.
 //
-//   outside_line   It has never asked to go, so it can block for as long as that takes.
+//   outside_line   It has neither a place nor the printer, so it can wait for the reader.
 //   while_waiting  It may have a place and is going to carry on, so the message is dropped.
 //   while_leaving  It may have a place or the printer, and is about to exit. It gives those up.
 //   while_feeding  It's `feed`, which has no place, and is catching the signals that stop it.
