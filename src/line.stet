@@ -13,6 +13,9 @@ pub data ProcessId { pid: Pid, started: Int }
 // A reading of the clock. Uptimes can only be compared within one boot.
 pub data Now { boot: Text, uptime: Uptime }
 
+// When a job is to give up waiting.
+pub type Deadline = endless | at(Uptime)
+
 pub data Job { process: ProcessId, labels: Labels, program: Text, joined: Uptime }
 
 // What has become of the line's processes. Any that isn't listed counts as alive and awake.
@@ -22,7 +25,7 @@ pub type Answer =
   | go                                  // The labels are paid for, and the job is the running one.
   | behind(next: Job, jobs_ahead: Int)  // `next` is the nearest waiter ahead that's awake.
   | printer_busy(running: Job)          // It's this job's turn once that command has ended.
-  | short_of_labels(micros: Int)        // It's this job's turn once the bucket has refilled.
+  | short_of_labels(refill: Duration)   // It's this job's turn once the bucket has refilled.
   | too_large(burst: Labels)            // The batch can never fit, so it has left the line.
   | gave_up                             // Its time is up and it can't go, so it has left the line.
 
@@ -106,9 +109,18 @@ pub fn Line.set_limit(edit self, limit: Limit, now: Now) {
   if limit != @bucket.limit { @bucket = Bucket.empty(limit, now.uptime) }
 }
 
+// A batch that's larger than the burst could never go, so it's refused.
+pub fn Line.is_too_large(self, job: Job) -> Bool { job.labels > @bucket.limit.burst }
+
 // Puts the job at the back of the line unless it's in it, and decides whether it may go. A job
 // that's refused, or can't go by its deadline, leaves in the same step, so it's in nobody's way.
-pub fn Line.ask(edit self, job: Job, now: Now, census: Census, deadline: Int? = none) -> Answer {
+pub fn Line.ask(
+  edit self,
+  job: Job,
+  now: Now,
+  census: Census,
+  deadline: Deadline = :endless,
+) -> Answer {
   // A job goes exactly when nobody who's alive is in its way, and the bucket has its labels.
   claim if not census.gone.has(job.process) {
     (result is :go)
@@ -124,10 +136,12 @@ pub fn Line.ask(edit self, job: Job, now: Now, census: Census, deadline: Int? = 
 
   // It's only refused if it's larger than the burst, and never told to wait longer than it has to.
   claim (result is :too_large(_)) == (job.labels > @bucket.limit.burst)
-  claim if result is :short_of_labels(micros) { micros == cost(self, job) - credit(self, now) }
+  claim if result is :short_of_labels(refill) {
+    refill.micros() == cost(self, job) - credit(self, now)
+  }
 
   // It never gives up early, and is never told to wait once its time is up.
-  claim if deadline is some(time) and now.uptime >= time {
+  claim if deadline is :at(end) and now.uptime >= end {
     result is :go | :too_large(_) | :gave_up
   } else {
     result is not :gave_up
@@ -156,7 +170,7 @@ pub fn Line.ask(edit self, job: Job, now: Now, census: Census, deadline: Int? = 
 
   @catch_up(now, census)
   place = @waiting.find_where(other => other.process == job.process) else @waiting.size
-  if job.labels > @bucket.limit.burst {
+  if @is_too_large(job) {
     if place < @waiting.size { _ = @waiting.remove(place) }
     return :too_large(@bucket.limit.burst)
   }
@@ -172,13 +186,13 @@ pub fn Line.ask(edit self, job: Job, now: Now, census: Census, deadline: Int? = 
   } else if @running is some(running) {
     :printer_busy(running)
   } else if @bucket.spend(job.labels, now.uptime) is some(micros) {
-    :short_of_labels(micros)
+    :short_of_labels(micros * 1us)
   } else {
     @running = job
     :go
   }
 
-  is_time_up = deadline is some(time) and now.uptime >= time
+  is_time_up = deadline is :at(end) and now.uptime >= end
   if answer is not :go and not is_time_up { return answer }
   _ = @waiting.remove(place)
   if answer is :go { :go } else { :gave_up }

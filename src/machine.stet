@@ -107,7 +107,7 @@ const tick = 10_000
 
 // The uptime from which /proc shows a new process as younger than the job. The job's command
 // mustn't start sooner, or `descends_from` would miss its first children.
-pub fn tick_after_joining(job: Job) -> Int { (job.joined / tick + 1) * tick }
+pub fn tick_after_joining(job: Job) -> Uptime { (job.joined / tick + 1) * tick }
 
 // Returns true if the process with this number is the job's, or was started by the job's command,
 // however indirectly. The children of a script that later became the wrapper don't count.

@@ -3,8 +3,9 @@ import cli
 import settings
 import ./bucket { Interval, Labels, Limit }
 import ./launch { Words }
-import ./line { Pid }
+import ./line { Deadline, Pid }
 import ./machine
+import ./timing
 
 // Makes print commands share one speed limit.
 pub data Options {
@@ -59,19 +60,21 @@ pub fn Setup.limit(self) -> Limit {
   Limit { interval, burst: @burst }
 }
 
-// The uptime at which the job is to give up. Its time counts from this call.
-pub fn Run.deadline(self) -> Int? {
+// The job's time counts from this call.
+pub fn Run.deadline(self) -> Deadline {
   claim if succeeds {
-    if @wait is some(time) {
-      last machine.now() returned start and result == start.uptime + time.micros()
+    if @wait is some(length) {
+      last machine.now() returned start
+        and result is :at(end)
+        and end == start.uptime + length.micros()
     } else {
-      result is none
+      result is :endless
     }
   }
 
-  wait = try @wait
+  wait = @wait else return :endless
   if not (0s <= wait <= 24h) { fail Mistake.wait }
-  machine.now().uptime + wait.micros()
+  timing.deadline_in(wait)
 }
 
 // The print command, from the words that follow the number of labels.

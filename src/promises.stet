@@ -58,7 +58,7 @@ spec fn time_up_between(earlier: Now, later: Now) -> Int {
 pub data Step { now: Now, action: Action }
 
 pub type Action =
-  | ask(Job, Census, deadline: Int?)
+  | ask(Job, Census, Deadline)
   | set_limit(Limit)
   | record_end(ProcessId, seen: Uptime)
 

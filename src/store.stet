@@ -4,7 +4,7 @@
 import io
 import json
 import ./bucket { Limit }
-import ./line { Answer, Census, Job, Line, Now, ProcessId }
+import ./line { Answer, Census, Deadline, Job, Line, Now, ProcessId }
 import ./machine
 
 pub type Unusable = not_set_up | damaged
@@ -101,7 +101,7 @@ pub fn set_up(folder: Path, limit: Limit) -> Bool {
 }
 
 // Asks whether the job may go. What the answer changed is on the disk before it's returned.
-pub fn ask(folder: Path, job: Job, deadline: Int?) -> Answer {
+pub fn ask(folder: Path, job: Job, deadline: Deadline) -> Answer {
   claim if succeeds and result is :go {
     last Line.ask(_, job, _, _, _) returned :go
       and last save(_, written) returned _

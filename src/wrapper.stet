@@ -3,12 +3,13 @@
 import ./bucket { Labels }
 import ./handover
 import ./launch { Launcher, Words }
-import ./line { Job }
+import ./line { Deadline, Job }
 import ./lookout
 import ./machine
 import ./nesting
 import ./options { Run }
 import ./store
+import ./timing
 import ./turn
 
 // Makes this process a job, unless its command can't run or it would wait for itself.
@@ -21,10 +22,10 @@ fn new_job(folder: Path, labels: Labels, words: Words) -> Job {
 }
 
 // Returns once the job's command may start.
-fn take_printer(folder: Path, job: Job, deadline: Int?) {
+fn take_printer(folder: Path, job: Job, deadline: Deadline) {
   turn.wait_for_turn(folder, job, deadline)
   lookout.post(folder, job.process)
-  turn.sleep_until(machine.tick_after_joining(job))
+  timing.sleep_until(machine.tick_after_joining(job))
 }
 
 // The job is this very process, and asks for all the labels that it was told of.
@@ -45,7 +46,7 @@ pub fn run(folder: Path, labels: Labels, rest: [Text], how: Run) -> never {
 
   // It only gives up if it has a deadline, and the clock has reached that.
   claim if fails turn.GaveUp(_) {
-    last Run.deadline(how) returned deadline and turn.has_come(deadline)
+    last Run.deadline(how) returned deadline and timing.has_come(deadline)
   }
 
   deadline = how.deadline()
@@ -58,7 +59,7 @@ pub fn run(folder: Path, labels: Labels, rest: [Text], how: Run) -> never {
 // The command gets the piece that `feed` sends us, and the wait lasts as long as `feed` wants that.
 pub fn run_piece(folder: Path, size: Size, copies: Labels, rest: [Text]) -> never {
   claim before turn.wait_for_turn(printer, job, deadline) {
-    printer == folder and is_own(job, copies) and deadline is none
+    printer == folder and is_own(job, copies) and deadline is :endless
   }
 
   claim never fails turn.GaveUp(_)
@@ -66,7 +67,7 @@ pub fn run_piece(folder: Path, size: Size, copies: Labels, rest: [Text]) -> neve
   piece = handover.receive(folder, size)
   words = options.command_in(rest)
   job = new_job(folder, copies, words)
-  handover.while_wanted(() => take_printer(folder, job, deadline: none)) catch turn.TooLarge(e) {
+  handover.while_wanted(() => take_printer(folder, job, :endless)) catch turn.TooLarge(e) {
     fail handover.NoLongerFits { copies, burst: e.burst }
   }
 
