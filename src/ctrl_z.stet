@@ -1,9 +1,8 @@
 // A wrapper that's suspended while it holds the lock would hold everybody else up. So Ctrl-Z is
 // caught, and only takes effect when the wrapper sleeps, or has finished with the line.
-import error
 import sockets { SignalQueue }
-import tasks
 import unix { Process, ProcessControl }
+import ./timing
 
 data Pressed {}
 
@@ -25,9 +24,9 @@ fn is_pressed(signals: SignalQueue, wait: Duration) -> Bool {
 }
 
 // Sleeps for this long at most. At Ctrl-Z it fails, for `put_off` to handle.
-pub fn sleep(signals: SignalQueue, time: Duration) {
-  if is_pressed(signals, time) { fail Pressed {} }
-  if tasks.is_canceled() { fail error.other("the wait was interrupted") }
+pub fn sleep(signals: SignalQueue, length: Duration) {
+  if is_pressed(signals, length) { fail Pressed {} }
+  timing.fail_if_interrupted()
 }
 
 // Runs `work`, which has to do all its waiting in `sleep`. If it's suspended there, it starts again

@@ -1,14 +1,9 @@
 // How a job that has failed gets out of the line before it exits, for `say.while_leaving`.
 import sockets { SignalQueue }
 import ./ctrl_z
+import ./locking
 import ./machine
 import ./store
-
-// How often a job whose message is blocked tries to leave the line.
-const try_every = 50ms
-
-// How many times it may find the lock held. That's short enough to give up within a second.
-const tries_for_lock = 3
 
 // Only returns false if this process surely has neither a place nor the printer.
 pub fn may_be_in_line(folder: Path) -> Bool {
@@ -29,15 +24,7 @@ fn leave(folder: Path) {
 // Leaves the line as soon as that can be saved, and then sleeps until it's canceled. It only
 // returns if it can't get the lock.
 pub fn stay_out_of_line(signals: SignalQueue, folder: Path) {
-  var tries_left = tries_for_lock
-  while tries_left > 0 {
-    ctrl_z.sleep(signals, try_every)
-    if may_be_in_line(folder) {
-      leave(folder) catch e {
-        if e is store.Busy(_) { tries_left -= 1 }
-      }
-    } else {
-      ctrl_z.sleep(signals, forever)
-    }
+  while locking.retry_briefly(signals, () => may_be_in_line(folder), () => leave(folder)) {
+    ctrl_z.sleep(signals, forever)
   }
 }

@@ -2,13 +2,12 @@
 // refills from then even if no job is waiting.
 import error
 import exec { Exec, any_argument }
-import tasks
-import ./ctrl_z
 import ./line { Pid, ProcessId }
+import ./locking
 import ./machine
 import ./options { Lookout }
 import ./store
-import ./turn
+import ./timing
 
 // This is about how late an end can be noticed.
 const look_every = 20ms
@@ -54,15 +53,11 @@ fn watch(folder: Path, process: ProcessId) {
     printer == folder and ended == process and machine.now() returned seen
   }
 
-  while machine.health_of(process) is not :gone {
-    if tasks.sleep(look_every) is not :woke { fail error.other("the wait was interrupted") }
-  }
+  while machine.health_of(process) is not :gone { timing.sleep(look_every) }
 
   // The clock is read at once, since the lock may take a while.
   seen = machine.now()
-  ctrl_z.put_off(signals => {
-    turn.retry_while_busy(signals, () => store.record_end(folder, process, seen))
-  })
+  locking.when_free(() => store.record_end(folder, process, seen))
 }
 
 // The `lookout` command, which is run first as the go-between and then as the lookout itself.

@@ -1,5 +1,5 @@
-// Deadlines and sleeps. A moment is an `Uptime`, and a length of time is a `Duration`. While a job
-// waits, only this module turns one into the other.
+// Deadlines and sleeps. A moment is an `Uptime`, and a length of time is a `Duration`. This module
+// converts between the two, so that code which waits doesn't have to.
 import error
 import tasks
 import ./bucket { Uptime }
@@ -27,7 +27,17 @@ pub spec fn has_come(deadline: Deadline) -> Bool {
   deadline is :at(end) and any machine.now() returned now { now.uptime >= end }
 }
 
+// A sleep ends early if its task is canceled, and then the wait that it's part of mustn't go on.
+pub fn fail_if_interrupted() {
+  if tasks.is_canceled() { fail error.other("the wait was interrupted") }
+}
+
+pub fn sleep(length: Duration) {
+  _ = tasks.sleep(length)
+  fail_if_interrupted()
+}
+
 pub fn sleep_until(moment: Uptime) {
   left = time_until(moment)
-  if left > 0s and tasks.sleep(left) is not :woke { fail error.other("the wait was interrupted") }
+  if left > 0s { sleep(left) }
 }

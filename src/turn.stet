@@ -1,11 +1,10 @@
 // Waiting for a turn. The lock is only held inside `store.ask`, and never during a sleep.
-import backoff
 import sockets { SignalQueue }
 import ./bucket { Labels }
 import ./ctrl_z
 import ./line { Answer, Deadline, Job }
+import ./locking
 import ./machine { Health }
-import ./say
 import ./store
 import ./timing { has_come, time_left }
 
@@ -24,32 +23,9 @@ const read_every = 500ms
 // ask less often, so that a long line doesn't keep the lock busy.
 const ask_every = 1s
 
-// When a wait for the lock begins to back off, and when it's reported.
-const short_wait = 1s
-const long_wait = 10s
-
 // How long a last look tries for the lock. That outlasts another wrapper's save, and still leaves
 // time to give up within a second.
 const last_look_lasts = 700ms
-
-// Tries a change to the line until nobody else holds the lock.
-pub fn retry_while_busy<R, E>(signals: SignalQueue, change: fn() -> R fails store.Busy | E) -> R {
-  var retries = backoff.Backoff.new(first_delay: 1ms, max_delay: 64ms)
-  var waited = 0s
-  loop {
-    return change() catch store.Busy(_) {
-      // Backing off at once would let later callers get the lock, and so join the line, first.
-      delay = if waited < short_wait { 1ms } else { retries.next_delay() }
-      ctrl_z.sleep(signals, delay)
-      if waited < long_wait <= waited + delay {
-        say.while_waiting("still waiting for the lock on the printer's folder")
-      }
-
-      waited += delay
-      continue
-    }
-  }
-}
 
 // A job that's waiting. It does all its sleeping on `signals`, where Ctrl-Z can take effect.
 type Waiter { folder: Path, job: Job, deadline: Deadline, signals: read SignalQueue }
@@ -80,13 +56,16 @@ fn Waiter.ask(self) -> Answer {
 
   // A job that was suspended may begin its last look late.
   last_try = timing.extend(@deadline, last_look_lasts)
-  retry_while_busy(@signals, () => store.ask(@folder, @job, @deadline) catch store.Busy(busy) {
-    if time_left(last_try) > 0s { fail busy }
+  locking.retry_while_busy(
+    @signals,
+    () => store.ask(@folder, @job, @deadline) catch store.Busy(busy) {
+      if time_left(last_try) > 0s { fail busy }
 
-    // What would have been refused still is, since reading needs no lock.
-    line = store.load(@folder)
-    if line.is_too_large(@job) { :too_large(line.bucket.limit.burst) } else { :gave_up }
-  })
+      // What would have been refused still is, since reading needs no lock.
+      line = store.load(@folder)
+      if line.is_too_large(@job) { :too_large(line.bucket.limit.burst) } else { :gave_up }
+    },
+  )
 }
 
 fn Waiter.ask_until_let_go(self) {
