@@ -24,9 +24,7 @@ pub Bucket is Json
 pub fn Bucket.empty(limit: Limit, now: Uptime) -> Bucket { Bucket { limit, empty_at: now } }
 
 // What the bucket holds, measured as the time that it took to collect. A label costs one interval.
-pub fn Bucket.credit(self, now: Uptime) -> Int {
-  min(now - @empty_at, @limit.burst * @limit.interval)
-}
+fn Bucket.credit(self, now: Uptime) -> Int { min(now - @empty_at, @limit.burst * @limit.interval) }
 
 // The whole labels that could go now.
 pub fn Bucket.available(self, now: Uptime) -> Int { max(@credit(now), 0) / @limit.interval }

@@ -10,5 +10,5 @@ pub const gave_up: u8 = 124
 pub const cannot_run: u8 = 126
 pub const not_found: u8 = 127
 
-// What a shell reports for Ctrl-C.
-pub const interrupted: u8 = 130
+// A piece's wrapper was called off by `feed`. It's what a shell reports for Ctrl-C.
+pub const called_off: u8 = 130

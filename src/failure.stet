@@ -2,7 +2,7 @@
 import error
 import io
 import ./batch
-import ./exit { gave_up, interrupted, pacer_failed }
+import ./exit { gave_up, called_off, pacer_failed }
 import ./handover { CalledOff, NoLongerFits }
 import ./launch
 import ./options
@@ -41,7 +41,7 @@ pub fn exit_code_of(
       }
       NoLongerFits(piece) =>
         "the burst is now {piece.burst}, so a piece of {piece.copies} no longer fits"
-      CalledOff(_) => return interrupted
+      CalledOff(_) => return called_off
       zpl.Unfinished(label) =>
         "label {label.number} has no ^XZ, so the input may have been cut short"
       batch.Refusal(:no_label) => "the input has no label, which would start with ^XA"

@@ -209,11 +209,10 @@ fn send_batch(folder: Path, words: Words, batch: Batch) -> never {
     tasks.quit(exit_code)
   })
 
-  never
+  never  // It has quit.
 }
 
-// Refuses what it can before it reads its input, and sends nothing until it has checked all of
-// that.
+// Refuses what it can before it reads its input, and checks the whole input before it sends any.
 pub fn run(folder: Path, words: Words, how: Feed) -> never {
   // What's sent is the batch that was made of all the input, as the options say.
   claim before Batch.new(input, _, piece, from) {

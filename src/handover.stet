@@ -6,7 +6,7 @@ import system { Stdin }
 import tasks
 import ./bucket { Labels }
 
-// `feed` has been killed or interrupted.
+// `feed` has been killed, or a signal has asked it to stop.
 pub data CalledOff {}
 
 // The burst has been lowered since the piece was cut.

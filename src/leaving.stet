@@ -14,11 +14,11 @@ pub fn may_be_in_line(folder: Path) -> Bool {
 
 // Gives up this process's place, or the printer, just as its end would.
 fn leave(folder: Path) {
-  claim before store.record_end(printer, ended, _) {
-    printer == folder and last machine.this_process() returned ended
+  claim before store.drop_job(printer, dropped, _) {
+    printer == folder and last machine.this_process() returned dropped
   }
 
-  store.record_end(folder, machine.this_process(), machine.now())
+  store.drop_job(folder, machine.this_process(), machine.now())
 }
 
 // Leaves the line as soon as that can be saved, and then sleeps until it's canceled. It only

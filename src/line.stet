@@ -18,7 +18,8 @@ pub type Deadline = endless | at(Uptime)
 
 pub data Job { process: ProcessId, labels: Labels, program: Text, joined: Uptime }
 
-// What has become of the line's processes. Any that isn't listed counts as alive and awake.
+// What has become of the line's processes. Any that isn't listed counts as alive and awake. A job
+// that leaves the line before it exits lists itself as gone.
 pub data Census { gone: List<ProcessId> = [], suspended: List<ProcessId> = [] }
 
 pub type Answer =
@@ -55,7 +56,7 @@ pub fn Line.jobs(self) -> List<Job> {
   if @running is some(job) { [job] + @waiting } else { @waiting }
 }
 
-// Forgets the jobs that have ended, and counts a command among them as having run until `now`.
+// Forgets the jobs that are gone, and counts a command among them as having run until `now`.
 // After a restart that's all of them, and since nobody knows how long the machine was down, the
 // bucket counts as having been empty when it came up.
 pub fn Line.catch_up(edit self, now: Now, census: Census) {

@@ -1,5 +1,5 @@
 // Waiting for the lock on the printer's folder. A change in store.stet only tries for it once, and
-// fails with `Busy`. Every sleep here is on the caller's `signals`, so Ctrl-Z never finds it held.
+// fails with `Busy`. Ctrl-Z can take effect between tries, but never while the lock is held.
 import backoff
 import sockets { SignalQueue }
 import ./ctrl_z

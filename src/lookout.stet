@@ -49,7 +49,7 @@ fn detach(folder: Path, process: ProcessId) {
 fn watch(folder: Path, process: ProcessId) {
   // The end is never taken as earlier than it was.
   claim before machine.now() { machine.health_of(process) returned :gone }
-  claim before store.record_end(printer, ended, seen) {
+  claim before store.drop_job(printer, ended, seen) {
     printer == folder and ended == process and machine.now() returned seen
   }
 
@@ -57,7 +57,7 @@ fn watch(folder: Path, process: ProcessId) {
 
   // The clock is read at once, since the lock may take a while.
   seen = machine.now()
-  locking.when_free(() => store.record_end(folder, process, seen))
+  locking.when_free(() => store.drop_job(folder, process, seen))
 }
 
 // The `lookout` command, which is run first as the go-between and then as the lookout itself.

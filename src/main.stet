@@ -56,7 +56,7 @@ claim never uses programs except [
 ]
 
 // The line is only changed by these three, whose claims say that they hold the lock.
-claim never uses store.save except [store.ask, store.record_end, store.set_up]
+claim never uses store.save except [store.ask, store.drop_job, store.set_up]
 
 claim never uses files except [
   files.read,
@@ -69,9 +69,9 @@ claim never uses files except [
   handover.receive,
 ]
 
-// Apart from the next job, only a lookout that has seen it says that a command has ended. A job
-// only says so of itself if it isn't going to start one.
-claim never uses store.record_end except [lookout.watch, leaving.leave]
+// Unless the next job finds it gone, a job is only dropped by a lookout that has seen it end, or by
+// itself if it isn't going to start its command.
+claim never uses store.drop_job except [lookout.watch, leaving.leave]
 claim before Launcher.replace(_, _) { leaving.leave never called }
 
 // Nobody can be suspended by Ctrl-Z while they hold the lock, and so hold everybody else up. Of

@@ -10,7 +10,8 @@ fn is_inside_running_job(folder: Path, pid: Pid) -> Bool {
   line = store.load(folder)
   outer = line.running else return false
 
-  // The file goes on showing a job as running until somebody asks, even after a restart.
+  // The file still shows a job that has ended until its lookout has saved that, or for longer if it
+  // has none, as after a restart.
   if line.boot != machine.now().boot or machine.health_of(outer.process) is :gone { return false }
 
   // sudo and `env -i` drop the job's variable, and a process whose parent ends gets a new one.

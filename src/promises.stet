@@ -54,16 +54,14 @@ spec fn time_up_between(earlier: Now, later: Now) -> Int {
 }
 
 // Something that a caller does to the line, with whatever the clock and /proc said at the time. A
-// lookout may record an end long after it saw it.
+// job may be dropped long after the time that's given for that, as when a lookout waits for the
+// lock.
 pub data Step { now: Now, action: Action }
 
-pub type Action =
-  | ask(Job, Census, Deadline)
-  | set_limit(Limit)
-  | record_end(ProcessId, seen: Uptime)
+pub type Action = ask(Job, Census, Deadline) | set_limit(Limit) | drop_job(ProcessId, seen: Uptime)
 
-// What a lookout does to the line.
-fn record_end(edit line: Line, process: ProcessId, seen: Uptime, now: Now) {
+// What a lookout does to the line at a command's end, and what a job that has failed does to leave.
+fn drop_job(edit line: Line, process: ProcessId, seen: Uptime, now: Now) {
   line.catch_up(Now { boot: now.boot, uptime: seen }, Census { gone: [process] })
 }
 
@@ -95,7 +93,7 @@ pub fn printer_is_never_rushed(take line: Line, start: Now, steps: [Step]) -> Pr
         if new_limit != limit { break }
         line.set_limit(limit, step.now)
       }
-      :record_end(process, seen) => record_end(edit line, process, seen, step.now)
+      :drop_job(process, seen) => drop_job(edit line, process, seen, step.now)
     }
 
     spec elapsed += time_up_between(previous, step.now)
@@ -127,7 +125,7 @@ pub fn setups_make_no_labels(take line: Line, start: Now, steps: [Step]) -> Proo
         spec printing += if answer is :go { cost(line, job) } else { 0 }
       }
       :set_limit(limit) => line.set_limit(limit, step.now)
-      :record_end(process, seen) => record_end(edit line, process, seen, step.now)
+      :drop_job(process, seen) => drop_job(edit line, process, seen, step.now)
     }
   }
 
@@ -195,14 +193,15 @@ pub fn printer_gets_no_more_than_its_pace(
           if new_limit != limit { break }
           line.set_limit(limit, now)
         }
-        :record_end(process, seen) => {
+        :drop_job(process, seen) => {
           if command == process {
-            // A lookout never takes an end as earlier than it was.
+            // A lookout never takes an end as earlier than it was, and a job that leaves sends
+            // nothing.
             if last_sent is some(at) and seen < at { break }
             unsent = 0
           }
 
-          record_end(edit line, process, seen, now)
+          drop_job(edit line, process, seen, now)
         }
       }
     }
@@ -246,9 +245,9 @@ pub fn nobody_jumps_the_queue(take line: Line, place: Size, steps: [Step]) -> Pr
         if answer is :go and not ahead.has(job.process) { return proof_only(false) }
       }
       :set_limit(limit) => line.set_limit(limit, step.now)
-      :record_end(process, seen) => {
+      :drop_job(process, seen) => {
         if process == waiter { break }
-        record_end(edit line, process, seen, step.now)
+        drop_job(edit line, process, seen, step.now)
       }
     }
   }

@@ -151,12 +151,13 @@ pub fn ask(folder: Path, job: Job, deadline: Deadline) -> Answer {
   answer
 }
 
-// Records that the process had ended by `seen`. That changes nothing if a job has found it gone.
-pub fn record_end(folder: Path, process: ProcessId, seen: Now) {
+// Takes the process's job out of the line as of `seen`. Either the process had ended by then, or
+// it's leaving without starting its command. That changes nothing if the job is out already.
+pub fn drop_job(folder: Path, process: ProcessId, seen: Now) {
   claim before load(from) { from == folder and is_locked_once(folder) }
   claim before save(into, _) { into.folder == folder and is_locked_once(folder) }
 
-  // The line that was loaded is told of this one end, and what's saved is the line as that left it.
+  // The line that was loaded loses just this job, and what's saved is the line as that left it.
   claim Line.catch_up.calls.size <= 1
   claim before Line.catch_up(line, now, census) {
     last load(_) returned loaded and loaded == line and now == seen and census.gone == [process]

@@ -18,7 +18,7 @@ test "a wrapper inside a job is refused for just as long as that job runs" with 
     expect run_command(inside)
       == refusal("this is inside a job that has the printer, and can't wait for it")
 
-    // Nobody has asked since it ended, so the file still shows it as running.
+    // The variable still names that job, which is no longer in the way.
     expect outer.wait_for_exit(1m) == 0
     expect run_command(inside).exit_code == 0
   })
