@@ -32,7 +32,7 @@ pub fn exit_code_of(
         exit_code = if reason is :missing { exit.not_found } else { exit.cannot_run }
         "can't run {program}: {reason}"
       }
-      launch.Failure(:not_checked(program)) => return refuse("couldn't look for {program}")
+      launch.Failure(:not_checked(program)) => "couldn't look for {program}"
       launch.Failure(:not_started(program)) => "{program} wasn't started"
       turn.TooLarge(job) => "{job.labels} labels are too many at once, so split them into batches of up to {job.burst}, or use `label-pacer feed`"
       turn.GaveUp(_) => {
