@@ -22,7 +22,6 @@ A job is one call of `run`, or one piece of a batch that `feed` sends. Each rule
 
 ### The limit and the line
 - An interval is from 1us to 24h, and a batch or a burst is from 1 to 1,000,000 labels.
-- The bucket starts empty after the first `setup`, and after one that changes the limit. Repeating the same limit changes nothing.
 - A waiter whose batch no longer fits a lowered burst is refused at once. A command that's missing or isn't executable is refused before it joins the line.
 - Labels aren't given back if the command fails or is killed, since some may have printed.
 - Wrappers that start at almost the same moment join the line in whichever order they get the lock.
